@@ -1,0 +1,145 @@
+// The forces on the rocks: the planet's gravity, their own gravity, their collisions, and a thin
+// haze. Nothing here knows of moons, moonlets or a limit at which they break. A tide is just the
+// planet's pull differing from one rock to the next.
+//
+// The planet's radius and mass are both 1, as is the constant of gravity.
+import ./material { Material }
+import ./vector { Vector }
+
+// A rock that goes this far from the planet's center has escaped.
+pub const edge = 9.0
+
+// Collisions are over so quickly that they're worked out in several ticks for each step.
+pub const tick_time = 0.02
+const ticks_per_step = 4
+pub const step_time = tick_time * F64(ticks_per_step)
+
+// A rock's mass is this times its density and the square of its radius.
+const mass_scale = 0.045
+
+// The moon is flat, which would make small clumps far stronger than large ones. Blurring gravity
+// over this distance acts as the missing thickness.
+const blur = 0.05
+
+// Touching rocks push apart like a damped spring. Both numbers are rates, whatever the masses.
+const stiffness = 25.0 * 25.0
+const damping = 17.5
+
+// Rocks that are farther apart than this at the start of a step are taken not to touch during it.
+const nearby = 0.08
+
+// A real ring is rounded off by thousands of orbits of collisions. The haze does that in a week, by
+// slowing motion toward and away from the planet. It never slows motion round it.
+const haze = 0.03
+
+pub type Place = aloft | fallen | escaped
+
+pub data Rock {
+  material: Material,
+  radius: F64,
+  position: Vector,
+  velocity: Vector,
+  place: Place = :aloft,
+}
+
+pub fn Rock.mass(self) -> F64 { mass_scale * @material.density * @radius * @radius }
+
+// The acceleration that the planet and its haze give to anything at this position and velocity.
+pub fn planet_pull(position: Vector, velocity: Vector) -> Vector {
+  distance = position.length()
+  outward_speed = velocity.dot(position) / distance
+  position * (-(1.0 / (distance * distance) + haze * outward_speed) / distance)
+}
+
+// Moves every rock that's aloft on by `step_time`.
+pub fn step(edit rocks: List<Rock>) {
+  claim rocks.size == old rocks.size
+  claim every i, rock in old rocks { rocks[i].material == rock.material }
+  claim every i, rock in old rocks { rock.place == :aloft or identical(rocks[i], rock) }
+
+  Survey { pulls, neighbors } = take survey(rocks)
+  accelerate(edit rocks, pulls, step_time)
+  for _ in 0..ticks_per_step {
+    accelerate(edit rocks, pushes(rocks, neighbors), tick_time)
+    for edit rock in rocks { rock.fly() }
+  }
+}
+
+// How each rock is accelerated by the others' gravity, and which pairs are close enough to collide.
+data Survey { pulls: List<Vector>, neighbors: List<(Int, Int)> }
+
+// Nearly all of a flight's time is spent here, so the inner loop is written on plain numbers.
+fn survey(rocks: [Rock]) -> Survey {
+  claim result.pulls.size == rocks.size
+
+  xs = rocks.map(rock => rock.position.x)
+  ys = rocks.map(rock => rock.position.y)
+  masses = rocks.map(rock => if rock.place == :aloft { rock.mass() } else { 0.0 })
+  var pulls_x = List.filled(rocks.size, 0.0), pulls_y = List.filled(rocks.size, 0.0)
+  var neighbors = List<(Int, Int)>()
+  for a in 0..rocks.size {
+    (x, y, mass) = (xs[a], ys[a], masses[a])
+    if mass == 0.0 { continue }
+    var pull_x = 0.0, pull_y = 0.0
+    for b in 0..a {
+      (dx, dy) = (xs[b] - x, ys[b] - y)
+      squared = dx * dx + dy * dy
+      if squared < nearby * nearby and masses[b] > 0.0 { neighbors.push((a, b)) }
+      blurred = squared + blur * blur
+      strength = 1.0 / (blurred * blurred.sqrt())
+      pull_x += dx * strength * masses[b]
+      pull_y += dy * strength * masses[b]
+      pulls_x[b] -= dx * strength * mass
+      pulls_y[b] -= dy * strength * mass
+    }
+
+    pulls_x[a] = pull_x
+    pulls_y[a] = pull_y
+  }
+
+  Survey {
+    pulls: List.filled_by(rocks.size, i => Vector { x: pulls_x[i], y: pulls_y[i] }),
+    neighbors,
+  }
+}
+
+// How each rock is accelerated by those that it touches.
+fn pushes(rocks: [Rock], neighbors: [(Int, Int)]) -> List<Vector> {
+  var found = List.filled(rocks.size, Vector {})
+  for (a, b) in neighbors {
+    parting = rebound(rocks[a], rocks[b]) else continue
+    share = rocks[b].mass() / (rocks[a].mass() + rocks[b].mass())
+    found[a] -= parting * share
+    found[b] += parting * (1.0 - share)
+  }
+
+  found
+}
+
+// How fast `second` is accelerated away from `first`, if they touch. Rocks never stick.
+fn rebound(first: Rock, second: Rock) -> Vector? {
+  between = second.position - first.position
+  distance = between.length()
+  overlap = first.radius + second.radius - distance
+  if overlap <= 0.0 or distance == 0.0 { return none }
+  if first.place != :aloft or second.place != :aloft { return none }
+
+  parting_speed = (second.velocity - first.velocity).dot(between) / distance
+  between * (max(0.0, stiffness * overlap - damping * parting_speed) / distance)
+}
+
+fn accelerate(edit rocks: List<Rock>, accelerations: [Vector], time: F64) {
+  for i in 0..rocks.size {
+    if rocks[i].place == :aloft { rocks[i].velocity += accelerations[i] * time }
+  }
+}
+
+// Moves the rock on by one tick, under the planet's pull.
+fn Rock.fly(edit self) {
+  if @place != :aloft { return }
+  @velocity += planet_pull(@position, @velocity) * tick_time
+  @position += @velocity * tick_time
+  distance = @position.length()
+  if distance < 1.0 { @place = :fallen }
+  if distance > edge { @place = :escaped }
+}
