@@ -1,0 +1,76 @@
+// Tells moonlets from ring rocks by who has stayed with whom. The sky is looked at once an hour,
+// and a moonlet is ten or more rocks that have shared a clump at every look for a whole day.
+import json { Json }
+import ./clumps { Sighting }
+
+pub const smallest_moonlet = 10
+
+// A day has a look at each end.
+pub const looks_kept = 25
+
+// What has become of a rock. A moonlet has the number of the clump that it's in now.
+pub type Fate = ring | moonlet(Int) | fallen | escaped
+pub Fate is Json
+
+// Each rock's last day of sightings, oldest first. Rocks have stayed together for all that time
+// just when their tracks are equal.
+pub type Logbook { pub readonly tracks: List<List<Sighting>> }
+  claim every track in @tracks { track.size == looks_kept }
+
+// Whatever is together at the first look is taken to have been so for a long time.
+pub fn Logbook.new(seen: [Sighting]) -> Logbook {
+  claim result.tracks.size == seen.size
+  claim every rock, track in result.tracks {
+    every sighting in track { sighting == seen[rock] }
+  }
+
+  Logbook { tracks: seen.map(sighting => List.filled(looks_kept, sighting)) }
+}
+
+pub fn Logbook.record(edit self, seen: [Sighting]) {
+  require seen.size == @tracks.size
+  claim @tracks.size == old @tracks.size
+  claim every rock, track in old @tracks { @tracks[rock] == track[1..] + [seen[rock]] }
+
+  for rock, edit track in @tracks {
+    _ = track.remove(0)
+    track.push(seen[rock])
+  }
+}
+
+pub fn Logbook.latest(self, rock: Int) -> Sighting { @tracks[rock][looks_kept - 1] }
+
+pub fn Logbook.fate(self, rock: Int) -> Fate {
+  require 0 <= rock < @tracks.size
+  claim never panics
+  claim (result == :fallen) == (@latest(rock) == :fallen)
+  claim (result == :escaped) == (@latest(rock) == :escaped)
+  claim if @latest(rock) is :in_clump(clump) {
+    result == if @company(rock) >= smallest_moonlet { Fate.moonlet(clump) } else { Fate.ring }
+  }
+
+  match @latest(rock) {
+    :in_clump(clump) if @company(rock) >= smallest_moonlet => :moonlet(clump)
+    :in_clump(_) => :ring
+    :fallen => :fallen
+    :escaped => :escaped
+  }
+}
+
+// How many rocks have been seen with this one at every look, counting itself.
+fn Logbook.company(self, rock: Int) -> Int { @tracks.count(track => track == @tracks[rock]) }
+
+// A chance meeting never makes a moonlet. If a rock was in a small clump at any look in the last
+// day, it isn't counted in one, however large its clump is now.
+pub proof fn a_moonlet_has_lasted(book: Logbook, rock: Int, look: Int) {
+  require 0 <= rock < book.tracks.size and 0 <= look < looks_kept
+  claim if book.fate(rock) is :moonlet(_) {
+    book.tracks.count(track => track[look] == book.tracks[rock][look]) >= smallest_moonlet
+  }
+}
+
+// Rocks that have stayed together are never split between a moonlet and the ring, or two moonlets.
+pub proof fn companions_share_a_fate(book: Logbook, first: Int, second: Int) {
+  require 0 <= first < book.tracks.size and 0 <= second < book.tracks.size
+  claim if book.tracks[first] == book.tracks[second] { book.fate(first) == book.fate(second) }
+}
