@@ -5,3 +5,42 @@ pub table Material | label: Str | adjective: Str | density: F64 {
   clay             | "Clay"     | "red"          | 1.7
   iron             | "Iron"     | "dark"         | 3.2
 }
+
+// How many rocks there are of each material in some part of the sky.
+pub data Mix { ice: Int = 0, sulfur: Int = 0, clay: Int = 0, iron: Int = 0 }
+
+pub fn Mix.of(self, material: Material) -> Int {
+  match material {
+    :ice => @ice
+    :sulfur => @sulfur
+    :clay => @clay
+    :iron => @iron
+  }
+}
+
+pub fn Mix.add(edit self, material: Material) {
+  match material {
+    :ice => @ice += 1
+    :sulfur => @sulfur += 1
+    :clay => @clay += 1
+    :iron => @iron += 1
+  }
+}
+
+pub fn Mix.total(self) -> Int { @ice + @sulfur + @clay + @iron }
+
+// The material's share of the rocks. It's rounded down, so that it never shows a goal as reached
+// too soon.
+pub fn Mix.percent(self, material: Material) -> Int {
+  if @total() == 0 { 0 } else { 100 * @of(material) / @total() }
+}
+
+// The material that more than half of the rocks are made of, if there is one.
+pub fn Mix.majority(self) -> Material? {
+  Material.all.first_where(material => 2 * @of(material) > @total())
+}
+
+expect Mix { ice: 899, iron: 101 }.percent(:ice) == 89
+expect Mix {}.percent(:ice) == 0
+expect Mix { ice: 5, iron: 6 }.majority() == :iron
+expect Mix { ice: 5, iron: 5 }.majority() is none

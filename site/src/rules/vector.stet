@@ -1,6 +1,9 @@
+import json { Json }
+
 // A position, a velocity or an acceleration in the plane of the orbit. The planet is at the origin.
 pub data Vector { x: F64 = 0.0, y: F64 = 0.0 }
 pub Vector is vector
+pub Vector is Json
 
 pub fn Vector.dot(self, other: Vector) -> F64 { @x * other.x + @y * other.y }
 pub fn Vector.cross(self, other: Vector) -> F64 { @x * other.y - @y * other.x }

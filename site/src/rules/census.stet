@@ -1,0 +1,82 @@
+// Counts every rock exactly once, as ring, moonlet, fallen or escaped.
+import json { Json }
+import ./logbook { Fate }
+import ./material { Material, Mix }
+import ./vector { Vector }
+
+// A rock as it's counted and drawn.
+pub data Speck { material: Material, fate: Fate, position: Vector }
+pub Speck is Json
+
+// The moonlets are keyed by their clump's number.
+pub data Census {
+  ring: Mix = Mix {},
+  moonlets: Map<Int, Mix> = Map(),
+  fallen: Mix = Mix {},
+  escaped: Mix = Mix {},
+}
+
+pub fn Census.of(specks: [Speck]) -> Census {
+  claim result.sorts(specks)
+
+  // No rock is lost, counted twice or turned into another material.
+  claim result.all_rocks() == specks.size
+  claim every material: Material {
+    result.all_of(material) == specks.count(speck => speck.material == material)
+  }
+
+  var census = Census {}
+  for at, speck in specks {
+    invariant census.sorts(specks[..at]) and census.all_rocks() == at
+    invariant every material: Material {
+      census.all_of(material) == specks[..at].count(earlier => earlier.material == material)
+    }
+
+    census.add(speck)
+  }
+
+  census
+}
+
+fn Census.add(edit self, speck: Speck) {
+  claim every material: Material {
+    @all_of(material) == old @all_of(material) + (if material == speck.material { 1 } else { 0 })
+  }
+
+  match speck.fate {
+    :ring => @ring.add(speck.material)
+    :moonlet(clump) => @moonlets.get_or_insert(clump, Mix {}).add(speck.material)
+    :fallen => @fallen.add(speck.material)
+    :escaped => @escaped.add(speck.material)
+  }
+}
+
+// Each rock is counted under its own fate and its own material.
+pub spec fn Census.sorts(self, specks: [Speck]) -> Bool {
+  every material: Material {
+    @ring.of(material) == tally(specks, :ring, material)
+      and @fallen.of(material) == tally(specks, :fallen, material)
+      and @escaped.of(material) == tally(specks, :escaped, material)
+      and every clump: Int {
+        (@moonlets.get(clump) else Mix {}).of(material) == tally(specks, :moonlet(clump), material)
+      }
+  }
+}
+
+pub spec fn Census.all_rocks(self) -> Int {
+  @all_of(:ice) + @all_of(:sulfur) + @all_of(:clay) + @all_of(:iron)
+}
+
+spec fn tally(specks: [Speck], fate: Fate, material: Material) -> Int {
+  specks.count(speck => speck.fate == fate and speck.material == material)
+}
+
+pub spec fn Census.all_of(self, material: Material) -> Int {
+  @ring.of(material)
+    + @moonlets.values().sum(mix => mix.of(material))
+    + @fallen.of(material)
+    + @escaped.of(material)
+}
+
+// How many rocks are in all the moonlets together.
+pub fn Census.in_moonlets(self) -> Int { @moonlets.values().sum(mix => mix.total()) }

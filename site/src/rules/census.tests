@@ -1,0 +1,20 @@
+fn specks_of(count: Int, material: Material, fate: Fate) -> List<Speck> {
+  List.filled(count, Speck { material, fate, position: Vector {} })
+}
+
+test "a census sorts rocks by fate, moonlet and material" {
+  specks = specks_of(7, :iron, :moonlet(4))
+    + specks_of(5, :ice, :ring)
+    + specks_of(11, :clay, :moonlet(9))
+    + specks_of(2, :clay, :fallen)
+    + specks_of(6, :ice, :moonlet(4))
+    + specks_of(3, :sulfur, :escaped)
+
+  census = Census.of(specks)
+  expect census.ring == Mix { ice: 5 }
+  expect census.moonlets.values() == [Mix { iron: 7, ice: 6 }, Mix { clay: 11 }]
+  expect census.in_moonlets() == 24
+  expect (census.fallen, census.escaped) == (Mix { clay: 2 }, Mix { sulfur: 3 })
+}
+
+expect Census.of([]) == Census {}

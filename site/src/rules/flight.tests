@@ -1,0 +1,67 @@
+import ./material { Mix }
+
+fn angular_momentum(rocks: [Rock]) -> F64 {
+  rocks.sum(rock => rock.mass() * rock.position.cross(rock.velocity))
+}
+
+fn fly_until(hour: Int, edit flight: Flight) {
+  while flight.hour() < hour { flight.step() }
+}
+
+// Gravity, collisions and the haze can't change this, but almost any other shove would.
+test "a week of breaking up, falling and escaping conserves angular momentum" {
+  launch = Launch { moon: :gobstopper, height: 18, speed: 105, spin: 8 }
+  flight = Flight.finished(launch)
+  census = flight.census()
+  expect census.fallen.total() > 20 and census.escaped.total() > 20 and census.ring.total() > 100
+  expect (angular_momentum(flight.rocks) / angular_momentum(launch.rocks())).is_near(1.0, 1e-9)
+}
+
+test "a close pass breaks the moon that a distant pass leaves whole" {
+  near = Flight.finished(Launch { moon: :lychee, height: 22, speed: 90, spin: 0 }).census()
+  far = Flight.finished(Launch { moon: :lychee, height: 100, speed: 90, spin: -8 }).census()
+  expect near.in_moonlets() < 120 and near.ring.total() > 120
+  expect far.moonlets.values() == [Mix { ice: 270, iron: 90 }]
+}
+
+test "a backward spin protects a moon, and a forward one helps to tear it" {
+  launch = Launch { moon: :pearl, height: 85, speed: 95, spin: 0 }
+  expect Flight.finished(Launch { ..launch, spin: -12 }).census().in_moonlets() > 340
+  expect Flight.finished(Launch { ..launch, spin: 12 }).census().in_moonlets() < 240
+}
+
+test "the moon arrives whole, and some loose rocks gather again beyond the ring" {
+  var flight = Flight(Launch { moon: :pearl, height: 50, speed: 72, spin: 10 })
+  fly_until(4, edit flight)
+  expect flight.census().moonlets.values() == [Mix { ice: 270, clay: 90 }]
+
+  var were_loose = Set<Int>()
+  for hour in 5..=hours_in_flight {
+    fly_until(hour, edit flight)
+    for i, speck in flight.specks() {
+      if speck.fate == :ring { were_loose.add(i) }
+    }
+  }
+
+  specks = flight.specks()
+  expect were_loose.count(i => specks[i].fate is :moonlet(_)) >= 20
+
+  ring = specks.filter(speck => speck.fate == :ring)
+  ring_radius = ring.sum(speck => speck.position.length()) / F64(ring.size)
+  for speck in specks {
+    if speck.fate is :moonlet(_) { expect speck.position.length() > ring_radius }
+  }
+}
+
+test "no rocks pass through each other, even in the most violent flight" {
+  set_time_limit(2m)
+  var flight = Flight(Launch { moon: :apricot, height: 12, speed: 70, spin: -15 })
+  for hour in 1..=48 {
+    fly_until(hour, edit flight)
+    aloft = flight.rocks.filter(rock => rock.place == :aloft)
+    for i, rock in aloft {
+      expect 1.0 <= rock.position.length() <= physics.edge
+      expect aloft[..i].all(other => (other.position - rock.position).length() > 0.005)
+    }
+  }
+}
