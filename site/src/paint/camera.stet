@@ -1,0 +1,50 @@
+// What part of the sky is in view, and where that puts each point on a canvas.
+import ../rules/vector { Vector }
+
+// It shows at least `extent` on each side of `center`. A tilt of 0 looks straight down on the
+// orbit, and a tilt of 1 looks across it, as a portrait does.
+pub data Camera { center: Vector = Vector {}, extent: Vector, tilt: F64 = 0.0 }
+pub Camera is vector
+
+// At full tilt, circles are flattened to this much of their height, and turned by this angle.
+pub const full_flattening = 0.36
+pub const full_roll = 0.24
+
+pub const aiming = Camera { center: Vector { x: -1.7, y: -0.3 }, extent: Vector { x: 5.2, y: 3.6 } }
+
+// Moves most of the way to `goal` in a second, whatever the frame rate.
+pub fn Camera.eased(self, goal: Camera, seconds: F64) -> Camera {
+  goal + (self - goal) * (-2.4 * seconds).exp()
+}
+
+// A camera on a canvas of a certain size. Pixels are CSS pixels, with y pointing down.
+pub type Lens {
+  pub readonly size: Vector,
+  pub readonly scale: F64,      // Pixels for each planet radius.
+  pub readonly planet: Vector,  // The pixel at the planet's center.
+  pub readonly flattening: F64,
+  pub readonly roll: F64,
+}
+
+pub fn Lens.new(camera: Camera, size: Vector) -> Lens {
+  scale = min(size.x / camera.extent.x, size.y / camera.extent.y) / 2.0
+  Lens {
+    size,
+    scale,
+    planet: size / 2.0 - flipped(camera.center) * scale,
+    flattening: 1.0 + (full_flattening - 1.0) * camera.tilt,
+    roll: full_roll * camera.tilt,
+  }
+}
+
+pub fn Lens.pixel(self, point: Vector) -> Vector {
+  @planet + flipped(Vector { x: point.x, y: point.y * @flattening }.turned(@roll)) * @scale
+}
+
+pub fn Lens.point(self, pixel: Vector) -> Vector {
+  flat = flipped((pixel - @planet) / @scale).turned(-@roll)
+  Vector { x: flat.x, y: flat.y / @flattening }
+}
+
+// Converts between the sky's y, which points up, and a canvas's.
+pub fn flipped(vector: Vector) -> Vector { Vector { x: vector.x, y: -vector.y } }

@@ -1,0 +1,12 @@
+test "a lens fits the camera's extent in the canvas, with up at the top" {
+  camera = Camera { center: Vector { x: 1.0 }, extent: Vector { x: 4.0, y: 2.0 } }
+  lens = Lens(camera, Vector { x: 800.0, y: 600.0 })
+  expect lens.pixel(Vector { x: 5.0, y: 2.0 }) == Vector { x: 800.0, y: 100.0 }
+  expect lens.planet == Vector { x: 300.0, y: 300.0 }
+}
+
+test "a pixel leads back to its point, at any tilt" (x: i8, y: i8, tilt: u8) {
+  lens = Lens(Camera { ..aiming, tilt: F64(tilt) / 255.0 }, Vector { x: 390.0, y: 420.0 })
+  point = Vector { x: F64(x), y: F64(y) } / 10.0
+  expect (lens.point(lens.pixel(point)) - point).length() < 1e-9
+}

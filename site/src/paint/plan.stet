@@ -1,0 +1,111 @@
+// Draws a launch that's being planned: the moon, its spin, and the path that it will take.
+import browser
+import ../rules/launch { Launch, start }
+import ../rules/vector { Vector }
+import ../words
+import ./camera { Lens }
+import ./color { gold }
+import ./pen { Pen, circle, glow, label }
+import ./rubble
+
+// Working out the path takes a moment, so it's done once for each change.
+pub type Plan { pub readonly launch: Launch, velocity: Vector, path: List<Vector> }
+
+pub fn Plan.new(chosen: Launch) -> Plan {
+  velocity = chosen.velocity()
+  Plan { launch: chosen, velocity, path: launch.way_in(velocity) }
+}
+
+pub fn Plan.pass(self) -> Vector { @path.last() else start }
+
+pub fn Plan.arrow_tip(self) -> Vector {
+  start + @velocity * (arrow_length(F64(@launch.speed)) / @velocity.length())
+}
+
+fn arrow_length(speed: F64) -> F64 { 1.0 + (speed - 70.0) / 35.0 }
+
+// `seconds` has been passing while the page was open, and `angle` is how far the moon has turned.
+pub fn Plan.paint(self, pen: Pen, lens: Lens, seconds: F64, angle: F64) {
+  @paint_path(pen, lens, seconds)
+  @paint_height(pen, lens)
+  @paint_speed(pen, lens)
+  moon = lens.pixel(start)
+  glow(pen, moon, 0.2 * lens.scale, 0.7 * lens.scale, color.white, 0.12)
+  rubble.paint_moon(pen, @launch.moon, moon, lens.scale, angle)
+  @paint_spin(pen, lens)
+}
+
+fn Plan.paint_path(self, pen: Pen, lens: Lens, seconds: F64) {
+  pen.begin_path()
+  for i in 0..@path.size by 8 {
+    pixel = lens.pixel(@path[i])
+    pen.line_to(pixel.x, pixel.y)
+  }
+
+  end = lens.pixel(@pass())
+  pen.line_to(end.x, end.y)
+  pen.save()
+  pen.set_line_dash([2.0, 8.0])
+  pen.line_dash_offset = -seconds * 14.0
+  pen.line_cap = :round
+  pen.line_width = 2
+  pen.stroke_style = color.white.css(alpha: 0.55)
+  pen.stroke()
+  pen.restore()
+}
+
+fn Plan.paint_height(self, pen: Pen, lens: Lens) {
+  pen.begin_path()
+  circle(pen, lens.planet, @launch.closest() * lens.scale)
+  pen.line_width = 1
+  pen.stroke_style = gold.css(alpha: 0.2)
+  pen.stroke()
+
+  pass = lens.pixel(@pass())
+  paint_handle(pen, lens.pixel(@pass() / @pass().length()), pass)
+  label(pen, words.height(@launch), pass + Vector { x: 14.0, y: 26.0 }, gold)
+}
+
+fn Plan.paint_speed(self, pen: Pen, lens: Lens) {
+  tip = lens.pixel(@arrow_tip())
+  paint_handle(pen, lens.pixel(start), tip)
+  label(pen, words.speed(@launch), tip + Vector { x: -14.0, y: 26.0 }, gold)
+}
+
+// A line with a knob at its end.
+fn paint_handle(pen: Pen, from: Vector, knob: Vector) {
+  pen.begin_path()
+  pen.move_to(from.x, from.y)
+  pen.line_to(knob.x, knob.y)
+  pen.line_width = 1.5
+  pen.stroke_style = gold.css(alpha: 0.8)
+  pen.stroke()
+  glow(pen, knob, 6.0, 20.0, gold, 0.4)
+  pen.begin_path()
+  circle(pen, knob, 7.0)
+  pen.fill_style = gold.css()
+  pen.fill()
+}
+
+// An arrow that curls over the moon, and is longer for a faster spin.
+fn Plan.paint_spin(self, pen: Pen, lens: Lens) {
+  if @launch.spin == 0 { return }
+  sweep = F64(@launch.spin) * 0.14 + F64(@launch.spin).sign() * 0.3
+  tail = Vector { y: 0.46 }.turned(0.5 - sweep / 2.0)
+  pen.begin_path()
+  for part in 0..=20 {
+    pixel = lens.pixel(start + tail.turned(sweep * F64(part) / 20.0))
+    pen.line_to(pixel.x, pixel.y)
+  }
+
+  for barb in [0.84, 1.16] {
+    from = lens.pixel(start + tail.turned(sweep))
+    to = lens.pixel(start + tail.turned(sweep - sweep.sign() * 0.22) * barb)
+    pen.move_to(from.x, from.y)
+    pen.line_to(to.x, to.y)
+  }
+
+  pen.line_width = 1.5
+  pen.stroke_style = color.white.css(alpha: 0.7)
+  pen.stroke()
+}
