@@ -28,6 +28,7 @@
   --foreground: var(--ink);
   --card: var(--raised);
   --popover: var(--raised);
+  --secondary: #1f2440;
   --muted: var(--raised);
   --accent: var(--rule);
   --border: var(--rule);
@@ -50,16 +51,6 @@ h1, h2, h3 { font-weight: 500; letter-spacing: 0 }
 h1 { font-size: 1.4rem; white-space: nowrap }
 main { display: grid; grid-template: "desk stage" minmax(0, 1fr) / 23rem minmax(0, 1fr) }
 
-.desk {
-  grid-area: desk;
-  display: flex;
-  flex-direction: column;
-  gap: 0.8rem;
-  padding: 1rem 1.25rem 0;
-  overflow-y: auto;
-  border-right: 1px solid var(--rule);
-}
-
 /* A material's name, after a dot of its color. */
 [class^="chip-"]::before {
   content: "";
@@ -79,5 +70,4 @@ main { display: grid; grid-template: "desk stage" minmax(0, 1fr) / 23rem minmax(
 @media (max-width: 800px) {
   .observatory { height: auto }
   main { grid-template: "stage" auto "desk" auto / minmax(0, 1fr) }
-  .desk { overflow: visible; border: 0 }
 }

@@ -1,4 +1,5 @@
-import ./views/controls { Controls }
+import widgets/tooltips
+import ./views/desk { Desk }
 import ./views/stage { Stage }
 
 view Page() {
@@ -6,7 +7,8 @@ view Page() {
     <header><h1>"How to Ring a Planet"</h1></header>
     <main>
       <Stage/>
-      <div class="desk"><Controls/></div>
+      <Desk/>
     </main>
+    <tooltips.Tooltips/>
   </div>
 }

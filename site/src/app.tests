@@ -1,13 +1,63 @@
-import test_tabs { css, open_tab }
+import test_tabs { becomes_true, css, role, wait }
+import ./helpers { open_page, plan, send_and_skip, skip, tally }
+import ./rules/flight { Flight }
+import ./rules/launch { Launch }
 
 with test_tabs
 
 test "the controls say what has been chosen" {
-  tab = open_tab("/")
-  tab.click("Gobstopper")
-  tab.type("Closest pass", "25")
-  tab.type("Speed", "104")
-  tab.type("Spin", "-7")
+  tab = open_page()
+  plan(tab, "Gobstopper", 25, 104, -7)
   expect tab.texts(css(".reading")) == ["25,000 km", "10.4 km/s", "0.7 turns a day backward"]
   expect tab.texts(css(".layers li")) == ["130 ice", "110 sulfur", "80 clay", "40 iron"]
+}
+
+test "a distant pass leaves one moonlet with all the rocks" {
+  tab = open_page()
+  plan(tab, "Lychee", 100, 90, -8)
+  send_and_skip(tab)
+  expect tally(tab) == ["Ring 0", "Moonlet 1 360", "Fallen 0", "Escaped 0"]
+  expect tab.is_visible(role(:img, "270 ice, 90 iron"))
+}
+
+test "the tally matches the rules' own flight, however it was paused and paced" {
+  set_time_limit(2m)
+  expected = Flight.finished(Launch { moon: :gobstopper, height: 18, speed: 105, spin: 8 }).census()
+  tab = open_page()
+  plan(tab, "Gobstopper", 18, 105, 8)
+  tab.click("Send the moon")
+  for pace in ["Slow", "Fast", "Normal"] {
+    tab.click(pace)
+    wait(1s)
+    tab.click("Pause")
+    tab.click("Resume")
+  }
+
+  skip(tab)
+  var rows: List<Text> = ["Ring {expected.ring.total()}"]
+  for i, size in expected.moonlets.values().map(mix => mix.total()).sorted().reversed() {
+    rows.push("Moonlet {i + 1} {size}")
+  }
+
+  expect tally(tab)
+    == rows + ["Fallen {expected.fallen.total()}", "Escaped {expected.escaped.total()}"]
+  expect tab.texts(css(".tally b")).sum(count => count.to_int() else 0) == 360
+}
+
+test "a paused flight stands still, and one that's called off starts afresh" {
+  tab = open_page()
+  tab.click("Send the moon")
+  expect becomes_true(3s, () => tab.texts(role(:timer)) == ["Day 1 of 7, 03:00"])
+  tab.click("Pause")
+  wait(3s)
+  expect tab.texts(role(:timer)) == ["Day 1 of 7, 03:00"]
+
+  tab.click("Skip to the end")
+  wait(300ms)
+  tab.click("Call it off")
+  tab.click("Send the moon")
+  expect tab.texts(role(:timer)) == ["Day 1 of 7, 00:00"]
+  expect tally(tab) == ["Ring 0", "Moonlet 1 360", "Fallen 0", "Escaped 0"]
+  wait(1200ms)
+  expect tab.texts(role(:timer)) == ["Day 1 of 7, 02:00"]
 }

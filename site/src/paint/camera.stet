@@ -1,4 +1,5 @@
 // What part of the sky is in view, and where that puts each point on a canvas.
+import ../rules/physics { Rock }
 import ../rules/vector { Vector }
 
 // It shows at least `extent` on each side of `center`. A tilt of 0 looks straight down on the
@@ -11,6 +12,28 @@ pub const full_flattening = 0.36
 pub const full_roll = 0.24
 
 pub const aiming = Camera { center: Vector { x: -1.7, y: -0.3 }, extent: Vector { x: 5.2, y: 3.6 } }
+
+// Closes in on the moon for its first pass, and then draws back to take in the whole ring.
+pub fn following(rocks: [Rock], hour: Int) -> Camera {
+  points = rocks.filter(rock => rock.place == :aloft).map(rock => rock.position)
+  if points.is_empty() { return Camera { extent: Vector {} + 3.5 } }
+  settled = ((F64(hour) - 14.0) / 10.0).clamp(0.0, 1.0)
+  on_moon(points) * (1.0 - settled) + on_ring(points) * settled
+}
+
+// The planet and the moon, side by side.
+fn on_moon(points: [Vector]) -> Camera {
+  middle = vector.mean(points)
+  spread = points.sum(point => (point - middle).length()) / F64(points.size)
+  extent = Vector { x: middle.x.abs(), y: middle.y.abs() } * 0.4 + (1.2 + 1.3 * spread)
+  Camera { center: middle * 0.6, extent }
+}
+
+// All but the stragglers.
+fn on_ring(points: [Vector]) -> Camera {
+  distances = points.map(point => point.length()).sorted()
+  Camera { extent: Vector {} + (distances[distances.size * 9 / 10] + 0.8).clamp(3.4, 5.6) }
+}
 
 // Moves most of the way to `goal` in a second, whatever the frame rate.
 pub fn Camera.eased(self, goal: Camera, seconds: F64) -> Camera {

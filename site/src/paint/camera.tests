@@ -1,3 +1,6 @@
+import ../rules/flight { Flight }
+import ../rules/launch { Launch }
+
 test "a lens fits the camera's extent in the canvas, with up at the top" {
   camera = Camera { center: Vector { x: 1.0 }, extent: Vector { x: 4.0, y: 2.0 } }
   lens = Lens(camera, Vector { x: 800.0, y: 600.0 })
@@ -10,3 +13,15 @@ test "a pixel leads back to its point, at any tilt" (x: i8, y: i8, tilt: u8) {
   point = Vector { x: F64(x), y: F64(y) } / 10.0
   expect (lens.point(lens.pixel(point)) - point).length() < 1e-9
 }
+
+test "the camera keeps the moon in view all the way to its first pass" {
+  var flight = Flight(Launch { moon: :pearl, height: each(5, 100), speed: each(70, 140), spin: 0 })
+  while flight.hour() < 9 {
+    flight.step()
+    lens = Lens(following(flight.rocks, flight.hour()), Vector { x: 400.0, y: 400.0 })
+    heart = lens.pixel(flight.rocks[0].position)
+    expect flight.rocks[0].place != :aloft or (0.0 < heart.x < 400.0 and 0.0 < heart.y < 400.0)
+  }
+}
+
+expect following([], 50).extent.x > 1.0

@@ -80,3 +80,10 @@ pub spec fn Census.all_of(self, material: Material) -> Int {
 
 // How many rocks are in all the moonlets together.
 pub fn Census.in_moonlets(self) -> Int { @moonlets.values().sum(mix => mix.total()) }
+
+// The largest comes first.
+pub fn Census.moonlets_by_size(self) -> List<Mix> {
+  claim is_permutation(result, @moonlets.values())
+
+  @moonlets.values().sorted_by(mix => -mix.total())
+}

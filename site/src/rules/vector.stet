@@ -17,5 +17,10 @@ pub fn Vector.turned(self, angle: F64) -> Vector {
   self * angle.cos() + @perpendicular() * angle.sin()
 }
 
+pub fn mean(points: [Vector]) -> Vector {
+  Vector { x: points.sum(point => point.x), y: points.sum(point => point.y) }
+    / F64(max(1, points.size))
+}
+
 expect Vector { x: 3.0, y: 4.0 }.length() == 5.0
 expect Vector { x: 2.0 }.cross(Vector { x: 2.0 }.perpendicular()) == 4.0

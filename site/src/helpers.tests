@@ -1,0 +1,33 @@
+import test_tabs { BrowserTab, becomes_true, css, open_blank_tab, role }
+
+// Every frame has to be drawn, so a low frame rate keeps the tests quick.
+pub fn open_page(address: Str = "/") -> BrowserTab {
+  tab = open_blank_tab()
+  tab.resize(1100, 800)
+  tab.set_frame_rate(10)
+  tab.visit(address)
+  tab
+}
+
+pub fn plan(tab: BrowserTab, moon: Str, height: Int, speed: Int, spin: Int) {
+  tab.click(moon)
+  tab.type("Closest pass", "{height}")
+  tab.type("Speed", "{speed}")
+  tab.type("Spin", "{spin}")
+}
+
+pub fn skip(tab: BrowserTab) {
+  tab.click("Skip to the end")
+  if not becomes_true(3s, () => not tab.is_visible(role(:timer))) { panic("the flight didn't end") }
+}
+
+pub fn send_and_skip(tab: BrowserTab) {
+  tab.click("Send the moon")
+  skip(tab)
+}
+
+pub fn tally(tab: BrowserTab) -> List<Text> {
+  counts = tab.texts(css(".tally b"))
+  names = tab.texts(css(".tally .name"))
+  List.filled_by(names.size, i => "{names[i]} {counts[i]}")
+}

@@ -1,0 +1,95 @@
+// Draws a flight as it happens.
+import browser
+import ../rules/census { Speck }
+import ../rules/material { Material }
+import ../rules/physics { Rock }
+import ../rules/vector { Vector }
+import ./camera { Lens }
+import ./color
+import ./pen { Pen, circle, glow, label }
+import ./rubble { Grain }
+
+// `ahead` is the time since the last step, and `specks` has the rocks' fates.
+pub fn paint_rocks(pen: Pen, lens: Lens, rocks: [Rock], specks: [Speck], ahead: F64) {
+  var grains = List<Grain>(), loose = List<Rock>()
+  for index, rock in rocks {
+    if rock.place != :aloft { continue }
+    position = rock.position + rock.velocity * ahead
+    grains.push(Grain { index, material: rock.material, pixel: lens.pixel(position) })
+    if specks[index].fate == :ring { loose.push(Rock { ..rock, position }) }
+  }
+
+  // Trails of several lengths add up to one that fades.
+  for time in [0.25, 0.7, 1.5] { paint_trails(pen, lens, loose, time) }
+
+  rubble.paint_grains(pen, grains, lens.scale)
+}
+
+// Each trail is the curve that the planet's gravity alone would have brought the rock along.
+fn paint_trails(pen: Pen, lens: Lens, rocks: [Rock], time: F64) {
+  pen.line_width = 1.5
+  for material in Material.all {
+    pen.begin_path()
+    for rock in rocks {
+      if rock.material != material { continue }
+      back = min(time, time * rock.position.length() / 2.5)
+      bend = physics.planet_pull(rock.position, Vector {}) * (back * back / 2.0)
+      head = lens.pixel(rock.position)
+      middle = lens.pixel(rock.position - rock.velocity * (back / 2.0))
+      tail = lens.pixel(rock.position - rock.velocity * back + bend)
+      pen.move_to(head.x, head.y)
+      pen.quadratic_curve_to(middle.x, middle.y, tail.x, tail.y)
+    }
+
+    pen.stroke_style = color.of_material(material).css(alpha: 0.11)
+    pen.stroke()
+  }
+}
+
+// Circles each moonlet, and says how many rocks it has.
+pub fn mark_moonlets(pen: Pen, lens: Lens, rocks: [Rock], specks: [Speck], ahead: F64) {
+  var members = Map<Int, List<Vector>>()
+  for index, speck in specks {
+    if speck.fate is :moonlet(clump) {
+      rock = rocks[index]
+      members.get_or_insert(clump, []).push(lens.pixel(rock.position + rock.velocity * ahead))
+    }
+  }
+
+  for _, pixels in members {
+    center = vector.mean(pixels)
+    radius = (pixels.map(pixel => (pixel - center).length()).max() else 0.0) + 7.0
+
+    // A circle round a moonlet that's being drawn out into a stream would only be clutter.
+    if radius > 0.04 * F64(pixels.size).sqrt() * lens.scale + 7.0 { continue }
+    pen.begin_path()
+    circle(pen, center, radius)
+    pen.line_width = 1
+    pen.stroke_style = color.gold.css(alpha: 0.45)
+    pen.stroke()
+    label(pen, "{pixels.size}", center - Vector { y: radius + 9.0 }, color.gold, alpha: 0.9)
+  }
+}
+
+// The flash where each rock has hit the clouds, by the rock's index, and its age in seconds.
+pub type Flashes { ages: Map<Int, F64> = Map() }
+
+const flash_seconds = 0.9
+
+pub fn Flashes.new() -> Flashes { Flashes {} }
+
+pub fn Flashes.follow(edit self, rocks: [Rock], seconds: F64) {
+  @ages.retain((index, _) => rocks[index].place == :fallen)
+  for index, rock in rocks {
+    if rock.place == :fallen { @ages.get_or_insert(index, 0.0) += seconds }
+  }
+}
+
+pub fn Flashes.paint(self, pen: Pen, lens: Lens, rocks: [Rock]) {
+  for index, age in @ages {
+    left = 1.0 - age / flash_seconds
+    if left <= 0.0 { continue }
+    tint = color.of_material(rocks[index].material).toward(color.hex(0xffd9a0), 0.6)
+    glow(pen, lens.pixel(rocks[index].position), 0.0, lens.scale * (0.3 - 0.2 * left), tint, left)
+  }
+}

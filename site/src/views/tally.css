@@ -1,0 +1,11 @@
+h3 { font: 600 0.72rem var(--font-sans); letter-spacing: 0.08em; text-transform: uppercase; color: var(--faint) }
+ul { margin: 0.3rem 0 0; padding: 0; list-style: none }
+li { display: grid; grid-template-columns: 5rem 1fr 2.2rem; align-items: center; margin: 0; line-height: 1.65 }
+li.none { color: var(--faint) }
+b { font-weight: 600; font-variant-numeric: tabular-nums; text-align: right }
+
+.bar { display: flex; height: 0.6rem; overflow: hidden; border-radius: 3px; background: var(--raised) }
+.fill-ice { background: var(--ice) }
+.fill-sulfur { background: var(--sulfur) }
+.fill-clay { background: var(--clay) }
+.fill-iron { background: var(--iron) }
