@@ -28,7 +28,7 @@
   --foreground: var(--ink);
   --card: var(--raised);
   --popover: var(--raised);
-  --secondary: #1f2440;
+  --secondary: light-dark(#f2f3f8, #1f2440);
   --muted: var(--raised);
   --accent: var(--rule);
   --border: var(--rule);

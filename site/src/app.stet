@@ -1,6 +1,10 @@
+import site
 import widgets/tooltips
 import ./views/desk { Desk }
 import ./views/stage { Stage }
+
+// The forces run several times faster as Wasm.
+const config = site.Config { base: "./", wasm: ["site/src/rules/physics"] }
 
 view Page() {
   <div class="observatory dark">

@@ -13,6 +13,7 @@ test "the controls say what has been chosen" {
 }
 
 test "a distant pass leaves one moonlet with all the rocks" {
+  set_time_limit(2m)
   tab = open_page()
   plan(tab, "Lychee", 100, 90, -8)
   send_and_skip(tab)

@@ -68,7 +68,7 @@ task fly {
 
 // The first pass goes by slowly, and the days of settling that follow go faster.
 fn hours_per_second() -> F64 {
-  if @is_skipping { return 120.0 }
+  if @is_skipping { return 70.0 }
   (F64(@hour) / 9.0).clamp(2.2, 6.5) * @pace.factor
 }
 

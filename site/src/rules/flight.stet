@@ -38,19 +38,13 @@ pub fn Flight.is_over(self) -> Bool { @steps == last_step }
 
 pub fn Flight.step(edit self) {
   // Only the forces move the rocks. The launch, the time and the logbook have no say.
-  claim old @is_over() or identical(@rocks, moved(old @rocks))
+  claim old @is_over() or identical(@rocks, physics.after_step(old @rocks))
   claim if old @is_over() { identical(self, old self) } else { @steps == old @steps + 1 }
 
   if @is_over() { return }
-  physics.step(edit @rocks)
+  @rocks = physics.after_step(@rocks)
   @steps += 1
   if @steps % steps_per_hour == 0 { @logbook.record(clumps.look(@rocks)) }
-}
-
-spec fn moved(rocks: List<Rock>) -> List<Rock> {
-  var after = rocks
-  physics.step(edit after)
-  after
 }
 
 // Every rock, with its fate as of the latest hourly look.

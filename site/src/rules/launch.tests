@@ -22,7 +22,7 @@ test "the real moon passes where it was aimed" {
   var rocks = Launch { moon: :lychee, height: 60, speed: 90, spin: 0 }.rocks()
   var closest = 6.0
   for _ in 0..14 * steps_per_hour {
-    physics.step(edit rocks)
+    rocks = physics.after_step(rocks)
     closest = min(closest, center(rocks).length())
   }
 
@@ -50,7 +50,7 @@ test "far from the planet, a moon holds together at its fastest spin" {
     velocity: rock.velocity + nudge,
   })
 
-  for _ in 0..24 * steps_per_hour { physics.step(edit rocks) }
+  for _ in 0..24 * steps_per_hour { rocks = physics.after_step(rocks) }
 
   expect spread(rocks) < 0.42
 }

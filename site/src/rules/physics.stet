@@ -51,11 +51,11 @@ pub fn planet_pull(position: Vector, velocity: Vector) -> Vector {
   position * (-(1.0 / (distance * distance) + haze * outward_speed) / distance)
 }
 
-// Moves every rock that's aloft on by `step_time`.
-pub fn step(edit rocks: List<Rock>) {
-  claim rocks.size == old rocks.size
-  claim every i, rock in old rocks { rocks[i].material == rock.material }
-  claim every i, rock in old rocks { rock.place == :aloft or identical(rocks[i], rock) }
+// The rocks as they are `step_time` later.
+export fn after_step(take rocks: List<Rock>) -> List<Rock> {
+  claim result.size == old rocks.size
+  claim every i, rock in old rocks { result[i].material == rock.material }
+  claim every i, rock in old rocks { rock.place == :aloft or identical(result[i], rock) }
 
   Survey { pulls, neighbors } = take survey(rocks)
   accelerate(edit rocks, pulls, step_time)
@@ -63,6 +63,8 @@ pub fn step(edit rocks: List<Rock>) {
     accelerate(edit rocks, pushes(rocks, neighbors), tick_time)
     for edit rock in rocks { rock.fly() }
   }
+
+  rocks
 }
 
 // How each rock is accelerated by the others' gravity, and which pairs are close enough to collide.

@@ -5,7 +5,7 @@ fn rock_at(x: F64, y: F64, velocity: Vector = Vector {}, material: Material = :i
 }
 
 fn after(steps: Int, take rocks: List<Rock>) -> List<Rock> {
-  for _ in 0..steps { step(edit rocks) }
+  for _ in 0..steps { rocks = after_step(rocks) }
 
   rocks
 }
