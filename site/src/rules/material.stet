@@ -32,6 +32,8 @@ pub fn Mix.total(self) -> Int { @ice + @sulfur + @clay + @iron }
 // The material's share of the rocks. It's rounded down, so that it never shows a goal as reached
 // too soon.
 pub fn Mix.percent(self, material: Material) -> Int {
+  claim @total() <= 0 or @of(material) < 0 or result * @total() <= 100 * @of(material)
+
   if @total() == 0 { 0 } else { 100 * @of(material) / @total() }
 }
 

@@ -1,0 +1,45 @@
+// One thing that an order asks for: a figure from the census, and a goal for it.
+import ./census { Census }
+import ./material { Material }
+
+// Shares are percentages. A moonlet's share is that of the moonlet that has the highest.
+pub type Measure =
+  | ring_rocks
+  | ring_share(Material)
+  | ring_rarest_share
+  | moonlets
+  | moonlet_share(Material)
+  | largest_moonlet
+  | fallen
+  | escaped
+  | lost
+
+pub type Goal = at_least(Int) | at_most(Int) | exactly(Int)
+
+pub data Wish { measure: Measure, goal: Goal }
+
+pub fn Wish.new(measure: Measure, goal: Goal) -> Wish { Wish { measure, goal } }
+
+pub fn Measure.read(self, census: Census) -> Int {
+  match self {
+    :ring_rocks => census.ring.total()
+    :ring_share(material) => census.ring.percent(material)
+    :ring_rarest_share => Material.all.map(material => census.ring.percent(material)).min() else 0
+    :moonlets => census.moonlets.size
+    :moonlet_share(material) =>
+      census.moonlets.values().map(mix => mix.percent(material)).max() else 0
+    :largest_moonlet => census.moonlets.values().map(mix => mix.total()).max() else 0
+    :fallen => census.fallen.total()
+    :escaped => census.escaped.total()
+    :lost => census.fallen.total() + census.escaped.total()
+  }
+}
+
+pub fn Wish.is_met(self, census: Census) -> Bool {
+  figure = @measure.read(census)
+  match @goal {
+    :at_least(least) => figure >= least
+    :at_most(most) => figure <= most
+    :exactly(wanted) => figure == wanted
+  }
+}
