@@ -67,7 +67,7 @@ main { display: grid; grid-template: "desk stage" minmax(0, 1fr) / 23rem minmax(
 .chip-clay { --material: var(--clay) }
 .chip-iron { --material: var(--iron) }
 
-@media (max-width: 800px) {
+@media (max-width: 800px) and (orientation: portrait) {
   .observatory { height: auto }
   main { grid-template: "stage" auto "desk" auto / minmax(0, 1fr) }
 }

@@ -1,7 +1,9 @@
 // The launch that the player is planning, and the flight that comes of it.
+import ./progress
 import ./rules/census { Census, Speck }
-import ./rules/flight { Flight }
+import ./rules/flight { Flight, hours_in_flight }
 import ./rules/launch { Launch, steps_per_hour }
+import ./rules/order { Order }
 
 pub type Phase = aiming | flying | finished
 
@@ -11,6 +13,7 @@ pub table Pace | label: Str | factor: F64 {
   fast         | "Fast"     | 3.0
 }
 
+pub var order = Order.first_ring
 pub var launch = Launch { moon: :pearl, height: 60, speed: 80, spin: 0 }
 pub var phase = Phase.aiming
 pub var pace = Pace.normal
@@ -22,9 +25,20 @@ pub var flight: Flight? = none
 pub var specks: List<Speck> = []
 pub var hour = 0
 pub live census = Census.of(@specks)
+pub live is_filled = @phase == :finished and @order.is_filled_by(@census)
+
+// How each order's latest flight came out, to show while the next is planned.
+pub var last_tries = Map<Order, Census>()
 
 // The part of a step that's due but not yet taken. Drawing it keeps slow motion smooth.
 pub var step_due = 0.0
+
+// Changing to another order calls off any flight, so none is judged by an order it wasn't sent for.
+pub fn choose(chosen: Order) {
+  if chosen == @order { return }
+  @order = chosen
+  @phase = :aiming
+}
 
 pub fn aim(chosen: Launch) {
   if @phase == :aiming { @launch = chosen }
@@ -83,7 +97,13 @@ fn take_due_steps() {
       @hour = flight.hour()
       @specks = flight.specks()
     }
-
-    if flight.is_over() { @phase = :finished }
   }
+
+  if @hour == hours_in_flight { finish() }
+}
+
+fn finish() {
+  @phase = :finished
+  @last_tries[@order] = @census
+  if @is_filled { progress.mark_filled(@order) }
 }

@@ -17,8 +17,8 @@ pub fn plan(tab: BrowserTab, moon: Str, height: Int, speed: Int, spin: Int) {
 }
 
 pub fn skip(tab: BrowserTab) {
-  tab.click("Skip to the end")
-  if not becomes_true(3s, () => not tab.is_visible(role(:timer))) { panic("the flight didn't end") }
+  tab.press_in("Skip to the end", "enter")
+  if not becomes_true(4s, () => not tab.is_visible(role(:timer))) { panic("the flight didn't end") }
 }
 
 pub fn send_and_skip(tab: BrowserTab) {

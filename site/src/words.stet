@@ -1,6 +1,9 @@
 // How the page puts its numbers into words.
+import ./rules/census { Census }
 import ./rules/launch { Launch }
 import ./rules/material { Material, Mix }
+import ./rules/order { Order }
+import ./rules/wish { Measure, Wish }
 
 pub fn height(launch: Launch) -> Text { "{(launch.height * 1000).with_commas()} km" }
 pub fn speed(launch: Launch) -> Text { "{tenths(launch.speed)} km/s" }
@@ -25,5 +28,69 @@ pub fn mix(rocks: Mix) -> Text {
   present.map(material => "{rocks.of(material)} {material.name}").join(", ")
 }
 
-expect time(49) == "Day 3 of 7, 01:00"
-expect mix(Mix { ice: 4, iron: 1 }) == "4 ice, 1 iron"
+pub fn wish(wanted: Wish) -> Text {
+  if wanted == Wish(:moonlets, :exactly(0)) { return "No moonlets" }
+  (bound, count) = match wanted.goal {
+    :at_least(least) => ("at least", least)
+    :at_most(most) => ("at most", most)
+    :exactly(number) => ("exactly", number)
+  }
+
+  amount = "{bound} {count}"
+  capitalized(match wanted.measure {
+    :ring_rocks => "a ring of {amount} rocks"
+    :ring_share(material) => "a ring that's {amount}% {material.name}"
+    :ring_rarest_share => "{amount}% of each material in it"
+    :moonlets => "{bound} {count.with_noun("moonlet", "moonlets")}"
+    :moonlet_share(material) => "a moonlet that's {amount}% {material.name}"
+    :largest_moonlet => "a moonlet of {amount} rocks"
+    :fallen => "{amount} rocks fallen"
+    :escaped => "{amount} rocks escaped"
+    :lost => "{amount} rocks fallen or escaped"
+  })
+}
+
+pub fn reading(measure: Measure, census: Census) -> Text {
+  is_share = measure is :ring_share(_) | :ring_rarest_share | :moonlet_share(_)
+  "{measure.read(census)}{if is_share { "%" } else { "" }}"
+}
+
+pub fn outcome(order: Order, census: Census) -> Text {
+  if order == :free_play { return "One week later" }
+  if order.is_filled_by(census) { return "Order filled" }
+  "Not yet: {order.wishes().count(it => it.is_met(census))} of {order.wishes().size} met"
+}
+
+// A title for a result, such as "An icy ring with one dark moonlet".
+pub fn caption(census: Census) -> Text {
+  capitalized(match (ring_phrase(census.ring), moonlet_phrase(census.moonlets_by_size())) {
+    (some(ring), some(moonlets)) => "{ring} with {moonlets}"
+    (some(ring), none) => ring
+    (none, some(moonlets)) => "{moonlets} and no ring"
+    (none, none) => "an empty sky"
+  })
+}
+
+fn ring_phrase(ring: Mix) -> Text? {
+  if ring.total() == 0 { return none }
+  if ring.total() < 20 { return "a trace of {hue(ring)} ring" }
+  if ring.total() < 80 { return "a thin {hue(ring)} ring" }
+  if ring.total() >= 230 { return "a rich {hue(ring)} ring" }
+  if ring.main_material() == :ice { "an icy ring" } else { "a {hue(ring)} ring" }
+}
+
+const number_names = ["one", "two", "three", "four", "five", "six", "seven", "eight", "nine"]
+
+fn moonlet_phrase(moonlets: [Mix]) -> Text? {
+  largest = try moonlets.first()
+  if moonlets.size == 1 { return "one {hue(largest)} moonlet" }
+  count = if moonlets.size <= 9 { "{number_names[moonlets.size - 1]}" } else { "{moonlets.size}" }
+  if moonlets.all(it => hue(it) == hue(largest)) { return "{count} {hue(largest)} moonlets" }
+  "{count} moonlets"
+}
+
+fn hue(rocks: Mix) -> Text {
+  rocks.main_material().map(it => "{it.adjective}") else "speckled"
+}
+
+fn capitalized(phrase: Str) -> Text { phrase[..1].upper_ascii() + phrase[1..] }

@@ -37,12 +37,12 @@ pub fn Mix.percent(self, material: Material) -> Int {
   if @total() == 0 { 0 } else { 100 * @of(material) / @total() }
 }
 
-// The material that more than half of the rocks are made of, if there is one.
-pub fn Mix.majority(self) -> Material? {
-  Material.all.first_where(material => 2 * @of(material) > @total())
+// The material that makes up at least half of the rocks. In a tie, it's the denser.
+pub fn Mix.main_material(self) -> Material? {
+  Material.all.last_where(material => @percent(material) >= 50)
 }
 
 expect Mix { ice: 899, iron: 101 }.percent(:ice) == 89
 expect Mix {}.percent(:ice) == 0
-expect Mix { ice: 5, iron: 6 }.majority() == :iron
-expect Mix { ice: 5, iron: 5 }.majority() is none
+expect Mix { ice: 5, iron: 5 }.main_material() == :iron
+expect Mix { ice: 5, clay: 1, iron: 5 }.main_material() is none

@@ -1,4 +1,5 @@
 // What the customers have ordered. An order is judged only by the census at the end of a flight.
+import json { Json }
 import ./census { Census }
 import ./launch { Launch }
 import ./planet { Planet }
@@ -16,6 +17,8 @@ pub table Order   | title: Str            | planet: Planet {
   salt_and_pepper | "Salt and Pepper"     | :marlin
   free_play       | "Free Play"           | :quince
 }
+
+pub Order is Json
 
 pub table Order.request(self) -> Str {
   :first_ring      => "All the other giants have one. Nothing fancy, please, just a good full ring."

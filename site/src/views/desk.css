@@ -23,6 +23,6 @@ footer {
 
 footer button { flex: 1; min-height: 2.75rem; font-size: 0.95rem }
 
-@media (max-width: 800px) {
+@media (max-width: 800px) and (orientation: portrait) {
   .desk { overflow: visible; border: 0 }
 }

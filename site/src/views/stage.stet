@@ -8,6 +8,7 @@ import ../paint/sky
 import ../paint/stream { Flashes }
 import ../rules/physics
 import ./playback { Playback }
+import ./verdict { Verdict }
 
 live planned = Plan(game.launch)
 
@@ -42,8 +43,8 @@ fn camera_goal() -> Camera {
 }
 
 fn Scene.paint(self, context: Pen, lens: Lens) {
-  sky.paint_space(context, lens.size, :tansy)
-  sky.paint_planet(context, lens, :tansy)
+  sky.paint_space(context, lens.size, game.order.planet)
+  sky.paint_planet(context, lens, game.order.planet)
   if game.phase == :aiming {
     paint_plan(context, lens, @seconds, @moon_angle)
   } else if game.flight is some(flight) {
@@ -69,6 +70,7 @@ pub view Stage() {
       aria-label="The planet and the moon"
       on.mount={await animate(element)}
     ></canvas>
+    <Verdict/>
     if game.phase == :flying { <Playback/> }
   </section>
 }

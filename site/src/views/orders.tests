@@ -1,0 +1,73 @@
+import test_tabs { css, role, wait }
+import ../helpers { open_page, plan, send_and_skip }
+import ../rules/flight { Flight }
+
+with test_tabs
+
+test "an order is filled by its hint's launch, and stays filled after a reload" {
+  set_time_limit(2m)
+  census = Flight.finished(Order.ice_and_ink.example()).census()
+  moonlet = census.moonlets.values()[0]
+  tab = open_page()
+  tab.click(role(:tab, "Ice and Ink"))
+  expect tab.texts(css(".wanted")) == [
+    "A ring of at least 80 rocks",
+    "A ring that's at least 80% ice",
+    "Exactly 1 moonlet",
+    "A moonlet that's at least 50% iron",
+  ]
+
+  tab.click("Hint")
+  tab.click("Set it up for me")
+  send_and_skip(tab)
+  expect tab.texts(css(".verdict p")) == ["Order filled", "An icy ring with one dark moonlet"]
+  expect tab.count(role(:img, "Met")) == 4
+  expect tab.texts(css(".wishes b")) == [
+    "{census.ring.total()}",
+    "{100 * census.ring.ice / census.ring.total()}%",
+    "1",
+    "{100 * moonlet.iron / moonlet.total()}%",
+  ]
+
+  tab.click("Next order")
+  expect tab.texts(css("h2")) == ["Shooting Stars"] and tab.count(css(".wishes b")) == 0
+  tab.reload()
+  expect tab.is_visible(role(:tab, "Ice and Ink, filled")) and tab.count(css(".stamp.filled")) == 1
+}
+
+test "a miss says what was wrong, and keeps its figures and settings for the next try" {
+  set_time_limit(2m)
+  tab = open_page()
+  tab.click(role(:tab, "The Keepsake"))
+  plan(tab, "Lychee", 100, 90, -8)
+  send_and_skip(tab)
+  expect tab.texts(css(".verdict p")) == ["Not yet: 2 of 3 met", "One icy moonlet and no ring"]
+
+  tab.click("Try again")
+  expect tab.texts(css(".wishes b")) == ["0", "360", "0"]
+  expect tab.texts(css(".missed .wanted")) == ["A ring of at least 40 rocks"]
+  expect tab.value("Closest pass") == "100" and tab.is_checked("Lychee")
+  expect tab.count(css(".stamp.filled")) == 0
+}
+
+test "changing the order in mid-flight calls the flight off, and fills nothing" {
+  set_time_limit(2m)
+  tab = open_page()
+  plan(tab, "Pearl", 25, 70, 0)
+  tab.click("Send the moon")
+  tab.click(role(:tab, "A First Ring"))
+  expect tab.is_visible(role(:timer))
+
+  tab.click("Skip to the end")
+  wait(1s)
+  tab.click(role(:tab, "Free play"))
+  wait(3s)
+  expect tab.is_visible("Send the moon") and tab.count(css(".stamp.filled")) == 0
+}
+
+test "a double click sends the moon, and doesn't go on to skip its flight" {
+  tab = open_page()
+  tab.double_click("Send the moon")
+  wait(700ms)
+  expect tab.texts(role(:timer)) == ["Day 1 of 7, 01:00"]
+}
