@@ -17,7 +17,7 @@
 
 .order { display: grid; gap: 0.2rem; padding-bottom: 0.7rem; border-bottom: 1px solid var(--rule) }
 .from { color: var(--gold); font-size: 0.72rem; font-weight: 600; letter-spacing: 0.08em; text-transform: uppercase }
-h2 { font-size: 1.55rem; line-height: 1.15 }
+h2 { font: 1.65rem / 1.15 var(--font-heading) }
 .request { color: var(--faint); font: italic 1rem / 1.3 var(--font-heading) }
 
 .wishes { margin: 0.3rem 0 0; padding: 0; list-style: none }

@@ -4,49 +4,66 @@ import ../game
 import ../paint/camera { Camera, Lens }
 import ../paint/pen { Pen }
 import ../paint/plan { Plan }
+import ../paint/rings
 import ../paint/sky
+import ../paint/still { Still }
 import ../paint/stream { Flashes }
 import ../rules/physics
 import ./playback { Playback }
 import ./verdict { Verdict }
 
 live planned = Plan(game.launch)
+live result = if game.phase == :finished { some(Still.of(game.specks)) } else { none }
 
-// What carries over from one frame to the next.
-data Scene { camera: Camera, flashes: Flashes, seconds: F64 = 0.0, moon_angle: F64 = 0.0 }
+var eye = camera.aiming
+var flashes = Flashes()
+
+// These turn the moon that's waiting to be sent, and the ring that it has become.
+var seconds_shown = 0.0
+var moon_angle = 0.0
+var ring_time = 0.0
 
 fn animate(canvas: HTMLCanvasElement) {
   context = canvas.get_context("2d", alpha: false) else return
-  var scene = Scene { camera: camera.aiming, flashes: Flashes() }
   var last_frame = await Window.next_frame()
   loop {
     now = await Window.next_frame()
-    scene.advance(min(now - last_frame, 250.0) / 1000.0)
+    advance(min(now - last_frame, 250.0) / 1000.0)
     last_frame = now
-    scene.paint(context, Lens(scene.camera, pen.fit(context)))
+    paint(context, Lens(@eye, pen.fit(context)))
   }
 }
 
-fn Scene.advance(edit self, seconds: F64) {
-  @seconds += seconds
-  @moon_angle += game.launch.spin_rate() * 3.0 * seconds
-  @camera = @camera.eased(camera_goal(), seconds)
+fn advance(seconds: F64) {
+  @eye = @eye.eased(camera_goal(), seconds)
   if game.flight is some(flight) { @flashes.follow(flight.rocks, seconds) }
+  if game.phase != :finished { @ring_time = 0.0 }
+  if Window.matches_media("(prefers-reduced-motion)") { return }
+  @seconds_shown += seconds
+  @moon_angle += game.launch.spin_rate() * 3.0 * seconds
+  @ring_time += 0.7 * seconds
 }
 
 fn camera_goal() -> Camera {
-  if game.phase != :aiming and game.flight is some(flight) {
-    return camera.following(flight.rocks, flight.hour())
+  if @result is some(still) { return still.camera() }
+  if game.phase == :flying and game.flight is some(flight) {
+    return camera.following(flight.rocks, game.hour)
   }
 
   camera.aiming
 }
 
-fn Scene.paint(self, context: Pen, lens: Lens) {
-  sky.paint_space(context, lens.size, game.order.planet)
-  sky.paint_planet(context, lens, game.order.planet)
+fn paint(context: Pen, lens: Lens) {
+  planet = game.order.planet
+  sky.paint_space(context, lens.size, planet)
+  if @result is some(still) {
+    rings.paint(context, lens, planet, still, @eye.tilt, @ring_time)
+    return
+  }
+
+  sky.paint_planet(context, lens, planet)
   if game.phase == :aiming {
-    paint_plan(context, lens, @seconds, @moon_angle)
+    @planned.paint(context, lens, @seconds_shown, @moon_angle)
   } else if game.flight is some(flight) {
     ahead = game.step_due * physics.step_time
     stream.paint_rocks(context, lens, flight.rocks, game.specks, ahead)
@@ -56,10 +73,6 @@ fn Scene.paint(self, context: Pen, lens: Lens) {
 
     @flashes.paint(context, lens, flight.rocks)
   }
-}
-
-fn paint_plan(context: Pen, lens: Lens, seconds: F64, moon_angle: F64) {
-  @planned.paint(context, lens, seconds, moon_angle)
 }
 
 pub view Stage() {

@@ -1,0 +1,89 @@
+// A flight's last moment, arranged for its portrait. The ring is shown as a long exposure would
+// show it, with each rock's light spread all the way round its orbit.
+import ../rules/census { Speck }
+import ../rules/material { Material }
+import ../rules/physics { edge }
+import ../rules/vector { Vector }
+import ./camera { Camera }
+import ./color { Color }
+
+pub const band_width = 0.02
+
+// The ring at one distance from the planet. Band number n is at n times `band_width`.
+pub data Band { color: Color, opacity: F64 }
+
+// A rock, by its index in the moon, and where it is within its body.
+pub data Member { index: Int, material: Material, offset: Vector }
+
+// A moonlet, or a single loose rock.
+pub data Body { center: Vector, members: List<Member> }
+
+pub data Still { bands: List<Band>, bodies: List<Body> }
+
+pub fn Still.of(specks: [Speck]) -> Still { Still { bands: bands(specks), bodies: bodies(specks) } }
+
+fn bands(specks: [Speck]) -> List<Band> {
+  count = (edge / band_width).to_int_clamped()
+  var weights = List.filled(count, 0.0), sums = List.filled(count, Color {})
+  for speck in specks {
+    if speck.fate != :ring { continue }
+    distance = speck.position.length()
+    nearest = (distance / band_width).round().to_int_clamped(0, count)
+    for band in max(0, nearest - 10)..min(count, nearest + 11) {
+      weight = light(F64(band) * band_width - distance) / distance
+      weights[band] += weight
+      sums[band] += color.of_material(speck.material) * weight
+    }
+  }
+
+  List.filled_by(count, band => {
+    weight = weights[band]
+    if weight == 0.0 { return Band { color: color.space, opacity: 0.0 } }
+    Band { color: sums[band] / weight, opacity: 0.92 * (1.0 - (-0.3 * weight).exp()) }
+  })
+}
+
+// How much of a rock's light falls this far from its orbit: a fine line, within a soft haze.
+fn light(away: F64) -> F64 {
+  (-(away / 0.016).powi(2)).exp() + 0.12 * (-(away / 0.09).powi(2)).exp()
+}
+
+fn bodies(specks: [Speck]) -> List<Body> {
+  var found = List<Body>(), moonlets = Map<Int, List<Int>>()
+  for index, speck in specks {
+    match speck.fate {
+      :ring => found.push(body_of([index], specks))
+      :moonlet(clump) => moonlets.get_or_insert(clump, []).push(index)
+      :fallen | :escaped => continue
+    }
+  }
+
+  found + moonlets.values().map(indexes => body_of(indexes, specks))
+}
+
+fn body_of(indexes: [Int], specks: [Speck]) -> Body {
+  center = vector.mean(indexes.map(index => specks[index].position))
+  members = indexes.map(index => Member {
+    index,
+    material: specks[index].material,
+    offset: specks[index].position - center,
+  })
+
+  Body { center, members }
+}
+
+pub fn Body.is_moonlet(self) -> Bool { @members.size > 1 }
+
+// How far round the body has gone since the flight ended. This is only for show.
+pub fn Body.angle_after(self, time: F64) -> F64 { time / @center.length().pow(1.5) }
+
+// Takes in every moonlet, and all of the ring but its stragglers.
+pub fn Still.camera(self) -> Camera {
+  ring = @bodies.filter(body => not body.is_moonlet()).map(body => body.center.length()).sorted()
+  var reach = max(2.8, ring.get(ring.size * 85 / 100) else 0.0)
+  for body in @bodies {
+    if body.is_moonlet() { reach = max(reach, body.center.length()) }
+  }
+
+  Camera { extent: Vector { x: reach + 0.55, y: reach * 0.45 + 0.9 }, tilt: 1.0 }
+}

@@ -1,0 +1,30 @@
+import ../rules/logbook { Fate }
+
+fn speck_at(x: F64, y: F64, material: Material, fate: Fate) -> Speck {
+  Speck { material, fate, position: Vector { x, y } }
+}
+
+const specks: List<Speck> = [
+  speck_at(2.0, 0.0, :ice, :ring),
+  speck_at(0.0, -3.0, :clay, :ring),
+  speck_at(5.0, 0.25, :iron, :moonlet(2)),
+  speck_at(5.0, -0.25, :ice, :moonlet(2)),
+  speck_at(0.99, 0.0, :sulfur, :fallen),
+  speck_at(9.01, 0.0, :sulfur, :escaped),
+]
+
+test "only ring rocks make bands, each at its own distance and in its own color" {
+  found = Still.of(specks).bands
+  expect found[100].color.css() == color.of_material(:ice).css() and found[100].opacity > 0.1
+  expect found[150].color.css() == color.of_material(:clay).css() and found[150].opacity > 0.05
+  expect [50, 125, 250, 449].all(band => found[band].opacity == 0.0)
+}
+
+test "each rock that's still in orbit is drawn once, and the camera takes in the moonlet" {
+  result = Still.of(specks)
+  expect result.bodies.map(body => body.members.map(it => it.index)) == [[0], [1], [2, 3]]
+  expect result.bodies[2].center == Vector { x: 5.0 }
+  expect result.camera().extent.x > 5.25
+}
+
+expect Still.of([]).camera().extent.x > 1.0
