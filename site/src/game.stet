@@ -1,9 +1,11 @@
 // The launch that the player is planning, and the flight that comes of it.
+import ./album
 import ./progress
 import ./rules/census { Census, Speck }
 import ./rules/flight { Flight, hours_in_flight }
 import ./rules/launch { Launch, steps_per_hour }
 import ./rules/order { Order }
+import ./rules/portrait { Portrait }
 
 pub type Phase = aiming | flying | finished
 
@@ -27,6 +29,8 @@ pub var hour = 0
 pub live census = Census.of(@specks)
 pub live is_filled = @phase == :finished and @order.is_filled_by(@census)
 
+pub var portrait: Portrait? = none
+
 // How each order's latest flight came out, to show while the next is planned.
 pub var last_tries = Map<Order, Census>()
 
@@ -42,6 +46,12 @@ pub fn choose(chosen: Order) {
 
 pub fn aim(chosen: Launch) {
   if @phase == :aiming { @launch = chosen }
+}
+
+pub fn set_up(chosen: Order, planned: Launch) {
+  @order = chosen
+  @launch = planned
+  @phase = :aiming
 }
 
 pub fn send_moon() {
@@ -104,6 +114,9 @@ fn take_due_steps() {
 
 fn finish() {
   @phase = :finished
+  taken = Portrait { order: @order, launch: @launch, specks: @specks, taken: Clock.now() }
+  @portrait = taken
+  album.keep(taken)
   @last_tries[@order] = @census
   if @is_filled { progress.mark_filled(@order) }
 }

@@ -28,6 +28,11 @@ pub fn mix(rocks: Mix) -> Text {
   present.map(material => "{rocks.of(material)} {material.name}").join(", ")
 }
 
+pub fn tally(census: Census) -> Text {
+  "{census.ring.total()} in the ring, {census.in_moonlets()} in moonlets, "
+    + "{census.fallen.total()} fallen, {census.escaped.total()} escaped"
+}
+
 pub fn wish(wanted: Wish) -> Text {
   if wanted == Wish(:moonlets, :exactly(0)) { return "No moonlets" }
   (bound, count) = match wanted.goal {

@@ -80,10 +80,22 @@ pub fn Body.angle_after(self, time: F64) -> F64 { time / @center.length().pow(1.
 // Takes in every moonlet, and all of the ring but its stragglers.
 pub fn Still.camera(self) -> Camera {
   ring = @bodies.filter(body => not body.is_moonlet()).map(body => body.center.length()).sorted()
-  var reach = max(2.8, ring.get(ring.size * 85 / 100) else 0.0)
+  var reach = max(2.8, ring.get(ring.size * 3 / 4) else 0.0)
   for body in @bodies {
     if body.is_moonlet() { reach = max(reach, body.center.length()) }
   }
 
   Camera { extent: Vector { x: reach + 0.55, y: reach * 0.45 + 0.9 }, tilt: 1.0 }
+}
+
+// A moment at which the planet hides as little of the moonlets as it can.
+pub fn Still.best_time(self) -> F64 {
+  moonlets = @bodies.filter(body => body.is_moonlet())
+  List.filled_by(60, time => F64(time)).max_by(time => clearance(moonlets, time)) else 0.0
+}
+
+// How far the nearest moonlet is to the side of the planet's center, up to a distance that's ample.
+fn clearance(moonlets: [Body], time: F64) -> F64 {
+  sideways = moonlets.map(body => body.center.turned(body.angle_after(time)).x.abs())
+  min(2.4, sideways.min() else 0.0)
 }

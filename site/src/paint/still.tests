@@ -28,3 +28,9 @@ test "each rock that's still in orbit is drawn once, and the camera takes in the
 }
 
 expect Still.of([]).camera().extent.x > 1.0
+
+test "a portrait waits for a moonlet to come out from behind the planet" {
+  result = Still.of([speck_at(0.0, 2.6, :ice, :moonlet(0)), speck_at(0.0, 2.7, :ice, :moonlet(0))])
+  moonlet = result.bodies[0]
+  expect moonlet.center.turned(moonlet.angle_after(result.best_time())).x.abs() > 2.0
+}

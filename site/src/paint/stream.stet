@@ -74,7 +74,7 @@ pub fn mark_moonlets(pen: Pen, lens: Lens, rocks: [Rock], specks: [Speck], ahead
 // The flash where each rock has hit the clouds, by the rock's index, and its age in seconds.
 pub type Flashes { ages: Map<Int, F64> = Map() }
 
-const flash_seconds = 0.9
+const flash_seconds = 1.4
 
 pub fn Flashes.new() -> Flashes { Flashes {} }
 
@@ -86,10 +86,14 @@ pub fn Flashes.follow(edit self, rocks: [Rock], seconds: F64) {
 }
 
 pub fn Flashes.paint(self, pen: Pen, lens: Lens, rocks: [Rock]) {
+  pen.global_composite_operation = :lighter
   for index, age in @ages {
     left = 1.0 - age / flash_seconds
     if left <= 0.0 { continue }
-    tint = color.of_material(rocks[index].material).toward(color.hex(0xffd9a0), 0.6)
-    glow(pen, lens.pixel(rocks[index].position), 0.0, lens.scale * (0.3 - 0.2 * left), tint, left)
+    pixel = lens.pixel(rocks[index].position)
+    glow(pen, pixel, 0.0, lens.scale * (0.24 - 0.14 * left), color.hex(0xff6a26), 0.14 * left)
+    glow(pen, pixel, 0.0, lens.scale * 0.03 + 2.0, color.hex(0xffe2b0), left * left)
   }
+
+  pen.global_composite_operation = :source_over
 }

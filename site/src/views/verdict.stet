@@ -1,8 +1,10 @@
 // What a flight has come to, in words, over the sky.
+import icons { Icon }
 import ../game
 import ../progress
 import ../rules/order { commissions }
 import ../words
+import ./gallery
 
 pub view Verdict() {
   <div class="verdict" role="status">
@@ -14,4 +16,9 @@ pub view Verdict() {
       <p class="caption">{words.caption(game.census)}</p>
     }
   </div>
+  if game.phase == :finished and game.portrait is some(portrait) {
+    <button class="see" on.click={gallery.show(portrait)}>
+      <Icon name={icons.image}/>"See the portrait"
+    </button>
+  }
 }

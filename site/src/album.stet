@@ -1,0 +1,18 @@
+// The portraits of all the player's flights. They're kept in the browser.
+import storage
+import widgets/toasts
+import ./rules/portrait { Portrait }
+
+live saved = storage.records<Portrait>("portraits")
+
+// The newest comes first.
+pub live portraits = @saved.all.values().sorted_by(portrait => -portrait.taken.ms())
+
+pub fn keep(portrait: Portrait) { @saved.set(portrait.name(), portrait) }
+
+pub action discard(portrait: Portrait) {
+  overlap if running
+
+  @saved.remove(portrait.name())
+  if await toasts.show_with_button("Portrait deleted", "Undo") { keep(portrait) }
+}

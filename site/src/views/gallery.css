@@ -1,0 +1,17 @@
+.album { width: min(62rem, 94vw); max-width: none; background: var(--panel) }
+header { display: flex; align-items: center; margin: 0 0 0.75rem }
+h2 { font: 1.65rem var(--font-heading) }
+.close { margin-left: auto }
+
+ul { display: grid; grid-template-columns: repeat(auto-fill, minmax(min(13rem, 38vw), 1fr)); gap: 1rem; margin: 0; padding: 0; list-style: none; outline: 0 }
+li { margin: 0 }
+li button { display: grid; gap: 0.1rem; width: 100%; text-align: left; white-space: normal }
+li canvas { width: 100%; margin-bottom: 0.3rem; border: 1px solid var(--rule); border-radius: 8px }
+li button:hover canvas { border-color: var(--gold) }
+li b { font: 1rem / 1.25 var(--font-heading) }
+li small { color: var(--faint) }
+.filled { color: var(--met) }
+
+.framed { width: min(62rem, 96vw, (100dvh - 8rem) * 1.5); max-width: none; padding: 0; background: var(--panel) }
+.framed canvas { display: block; width: 100%; margin: 0 }
+.actions { display: flex; flex-wrap: wrap; gap: 0.5rem; margin: 0; padding: 0.75rem }

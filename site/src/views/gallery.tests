@@ -1,0 +1,61 @@
+import test_tabs { BrowserTab, becomes_true, css, role, wait }
+import ../helpers { open_page, plan, send_and_skip }
+import ../rules/flight { Flight }
+import ../rules/launch { Launch }
+
+with test_tabs
+
+fn captions(tab: BrowserTab) -> List<Text> { tab.texts(css(".album li b")) }
+
+test "an empty album says so, and a flight that's called off adds nothing" {
+  tab = open_page()
+  tab.click("Send the moon")
+  tab.click("Call it off")
+  tab.click("Album")
+  expect tab.is_visible("No portraits yet. Every moon that you send leaves one here.")
+}
+
+test "a result's portrait counts every rock, and can be saved as a picture" {
+  set_time_limit(2m)
+  census = Flight.finished(Launch { moon: :bonbon, height: 10, speed: 110, spin: 5 }).census()
+  tab = open_page()
+  plan(tab, "Bonbon", 10, 110, 5)
+  send_and_skip(tab)
+  tab.click("See the portrait")
+  expect tab.name_of(css("#portrait")).ends_with(
+    "{census.ring.total()} in the ring, {census.in_moonlets()} in moonlets, "
+      + "{census.fallen.total()} fallen, {census.escaped.total()} escaped."
+  )
+
+  tab.click("Save picture")
+  expect becomes_true(2s, () => tab.downloads().size == 1)
+  picture = tab.downloads()[0]
+  expect picture.name == "first_ring-bonbon_10_110_5.png"
+  expect picture.body[1..4] == "PNG".bytes and picture.body.size > 100_000
+}
+
+test "the album keeps one portrait of each launch, newest first, until it's deleted" {
+  set_time_limit(3m)
+  tab = open_page()
+  for (moon, speed) in [("Lychee", 90), ("Lychee", 90), ("Bonbon", 140)] {
+    plan(tab, moon, 100, speed, -8)
+    send_and_skip(tab)
+    tab.click("Try again")
+  }
+
+  wait(1s)
+  tab.reload()
+  tab.click("Album")
+  expect captions(tab) == ["An empty sky", "One icy moonlet and no ring"]
+
+  tab.click(css(".album b", text: "An empty sky"))
+  tab.click("Delete")
+  expect captions(tab) == ["One icy moonlet and no ring"]
+  tab.click("Undo")
+  expect captions(tab) == ["An empty sky", "One icy moonlet and no ring"]
+
+  tab.click(css(".album b", text: "One icy moonlet and no ring"))
+  tab.click("Use this launch")
+  expect not tab.is_visible(role(:dialog)) and tab.is_checked("Lychee")
+  expect tab.texts(css(".reading")) == ["100,000 km", "9.0 km/s", "0.8 turns a day backward"]
+}
