@@ -40,6 +40,24 @@ pub fn Camera.eased(self, goal: Camera, seconds: F64) -> Camera {
   goal + (self - goal) * (-2.4 * seconds).exp()
 }
 
+const tightest_extent = 0.6
+const widest_extent = 10.0
+
+pub fn Camera.can_zoom_in(self) -> Bool { @extent.y > tightest_extent * 1.001 }
+
+pub fn Camera.zoomed(self, factor: F64) -> Camera {
+  height = (@extent.y / factor).clamp(tightest_extent, widest_extent)
+  Camera { ..self, extent: @extent * (height / @extent.y) }
+}
+
+// Zooms, and moves what was at the pixel `from` to the pixel `to`. It stops at the edge of the sky.
+pub fn Camera.dragged(self, from: Vector, to: Vector, factor: F64, size: Vector) -> Camera {
+  moved = @zoomed(factor)
+  after = Lens(moved, size)
+  center = @center + flipped(after.pixel(Lens(self, size).point(from)) - to) / after.scale
+  Camera { ..moved, center: center * min(1.0, physics.edge / center.length()) }
+}
+
 // A camera on a canvas of a certain size. Pixels are CSS pixels, with y pointing down.
 pub type Lens {
   pub readonly size: Vector,

@@ -25,3 +25,10 @@ test "the camera keeps the moon in view all the way to its first pass" {
 }
 
 expect following([], 50).extent.x > 1.0
+
+test "what's dragged or pinched stays under the pointer" {
+  (size, before) = (Vector { x: 800.0, y: 600.0 }, Camera { ..aiming, tilt: each(0.0, 1.0) })
+  (from, to) = (Vector { x: 500.0, y: 200.0 }, Vector { x: 440.0, y: 290.0 })
+  after = before.dragged(from, to, each(0.5, 1.0, 2.0, 100.0), size)
+  expect (Lens(after, size).pixel(Lens(before, size).point(from)) - to).length() < 1e-6
+}

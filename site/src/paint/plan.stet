@@ -1,12 +1,15 @@
 // Draws a launch that's being planned: the moon, its spin, and the path that it will take.
 import browser
-import ../rules/launch { Launch, start }
+import ../rules/launch { Launch, fastest, highest, lowest, slowest, start }
 import ../rules/vector { Vector }
 import ../words
 import ./camera { Lens }
 import ./color { gold }
 import ./pen { Pen, circle, glow, label }
 import ./rubble
+
+// The speed arrow is one planet radius long at the slowest speed, and grows from there.
+const speed_per_length = 35.0
 
 // Working out the path takes a moment, so it's done once for each change.
 pub type Plan { pub readonly launch: Launch, velocity: Vector, path: List<Vector> }
@@ -19,10 +22,34 @@ pub fn Plan.new(chosen: Launch) -> Plan {
 pub fn Plan.pass(self) -> Vector { @path.last() else start }
 
 pub fn Plan.arrow_tip(self) -> Vector {
-  start + @velocity * (arrow_length(F64(@launch.speed)) / @velocity.length())
+  length = 1.0 + F64(@launch.speed - slowest) / speed_per_length
+  start + @velocity * (length / @velocity.length())
 }
 
-fn arrow_length(speed: F64) -> F64 { 1.0 + (speed - 70.0) / 35.0 }
+
+pub type Knob = height | speed
+
+// The whole circle at the height of the pass can be dragged, as well as its knob.
+pub fn Plan.knob_at(self, pixel: Vector, lens: Lens) -> Knob? {
+  reach = 24.0
+  if (pixel - lens.pixel(@arrow_tip())).length() < reach { return :speed }
+  if (lens.point(pixel).length() - @launch.closest()).abs() * lens.scale < reach { return :height }
+  none
+}
+
+// The launch that comes nearest to putting this knob at this point.
+pub fn Plan.dragged(self, knob: Knob, point: Vector) -> Launch {
+  match knob {
+    :height => {
+      height = (point.length() - 1.0) * F64(launch.planet_km) / 1000.0
+      Launch { ..@launch, height: height.round().to_int_clamped(lowest, highest) }
+    }
+    :speed => {
+      speed = F64(slowest) + ((point - start).length() - 1.0) * speed_per_length
+      Launch { ..@launch, speed: speed.round().to_int_clamped(slowest, fastest) }
+    }
+  }
+}
 
 // `seconds` has been passing while the page was open, and `angle` is how far the moon has turned.
 pub fn Plan.paint(self, pen: Pen, lens: Lens, seconds: F64, angle: F64) {

@@ -17,13 +17,18 @@ const day_time = physics.step_time * F64(24 * steps_per_hour)
 pub const start = Vector { x: -6.0 }
 
 // The height of the moon's center above the clouds at its first pass, in thousands of kilometers.
-pub type Height = Int where 5 <= it <= 100
+pub type Height = Int where lowest <= it <= highest
+pub const lowest = 5
+pub const highest = 100
 
 // The speed at the start, in tenths of a kilometer a second.
-pub type Speed = Int where 70 <= it <= 140
+pub type Speed = Int where slowest <= it <= fastest
+pub const slowest = 70
+pub const fastest = 140
 
 // Tenths of a turn a day. A positive spin turns the way that the moon goes round the planet.
-pub type Spin = Int where -15 <= it <= 15
+pub type Spin = Int where -most_spin <= it <= most_spin
+pub const most_spin = 15
 
 pub data Launch { moon: Moon, height: Height, speed: Speed, spin: Spin }
 pub Launch is Json

@@ -37,8 +37,8 @@ pub view Controls() {
       type="range"
       aria-label="Closest pass"
       aria-valuetext={words.height(@chosen)}
-      min="5"
-      max="100"
+      min={launch.lowest}
+      max={launch.highest}
       value={@chosen.height}
       on.input={game.aim(Launch { ..game.launch, height: value })}
     />
@@ -48,8 +48,8 @@ pub view Controls() {
       type="range"
       aria-label="Speed"
       aria-valuetext={words.speed(@chosen)}
-      min="70"
-      max="140"
+      min={launch.slowest}
+      max={launch.fastest}
       value={@chosen.speed}
       on.input={game.aim(Launch { ..game.launch, speed: value })}
     />
@@ -59,8 +59,8 @@ pub view Controls() {
       type="range"
       aria-label="Spin"
       aria-valuetext={words.spin(@chosen)}
-      min="-15"
-      max="15"
+      min={-launch.most_spin}
+      max={launch.most_spin}
       value={@chosen.spin}
       on.input={game.aim(Launch { ..game.launch, spin: value })}
     />

@@ -1,5 +1,6 @@
 // The canvas that shows the sky, and the loop that draws it.
 import browser
+import extra/zoomable/buttons
 import ../game
 import ../paint/camera { Camera, Lens }
 import ../paint/pen { Pen }
@@ -9,6 +10,8 @@ import ../paint/sky
 import ../paint/still { Still }
 import ../paint/stream { Flashes }
 import ../rules/physics
+import ../words
+import ./hands
 import ./playback { Playback }
 import ./verdict { Verdict }
 
@@ -36,6 +39,7 @@ fn animate(canvas: HTMLCanvasElement) {
 
 fn advance(seconds: F64) {
   @eye = @eye.eased(camera_goal(), seconds)
+  if hands.steered is some(view) { @eye = Camera { ..view, tilt: @eye.tilt } }
   if game.flight is some(flight) { @flashes.follow(flight.rocks, seconds) }
   if game.phase != :finished { @ring_time = 0.0 }
   if Window.matches_media("(prefers-reduced-motion)") { return }
@@ -79,11 +83,38 @@ pub view Stage() {
   <section class="stage" aria-label="The sky">
     <canvas
       id="sky"
+      class.grab={hands.can_grab}
       role="img"
-      aria-label="The planet and the moon"
+      aria-label={description()}
       on.mount={await animate(element)}
+      on.pointerdown={hands.press(event, @eye, @planned)}
+      on.pointermove={hands.move(event, @eye, @planned)}
+      on.pointerup={hands.lift(event)}
+      on.pointercancel={hands.cancel(event)}
+      on.wheel={hands.turn_wheel(event, @eye)}
     ></canvas>
     <Verdict/>
+    if game.phase == :aiming {
+      <p class="tip">
+        "The planet pulls harder on the moon's near side than its far side. Drag the gold knobs to aim."
+      </p>
+    } else {
+      <div class="zoom">
+        <buttons.Buttons
+          can_zoom_in={hands.steered.map(view => view.can_zoom_in()) else true}
+          can_zoom_out={true}
+          on.zoom={hands.zoom(value, @eye)}
+        />
+      </div>
+    }
     if game.phase == :flying { <Playback/> }
   </section>
+}
+
+fn description() -> Text {
+  match game.phase {
+    :aiming => "{game.launch.moon.label}'s path past {game.order.planet.label}"
+    :flying => "{game.launch.moon.label} in flight round {game.order.planet.label}"
+    :finished => words.caption(game.census)
+  }
 }

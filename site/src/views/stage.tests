@@ -1,7 +1,7 @@
-import test_tabs { BrowserTab, TestColor, css, role, wait }
+import test_tabs { BrowserTab, TestColor, css, open_blank_tab, role, wait }
 import ../helpers { open_page, plan, send_and_skip }
 import ../rules/flight { Flight }
-import ../rules/launch { start }
+import ../rules/launch { Launch, start }
 import ../rules/order { Order }
 import ../rules/vector { Vector }
 
@@ -47,4 +47,70 @@ test "the finished sky shows the ring where its rocks are, and in their color" {
   expect distances[0] > 1.25
   expect ring.r > 120 and ring.r > ring.b + 50
   expect gap.r < 50
+}
+
+fn point_at(tab: BrowserTab, point: Vector) {
+  pixel = pixel_of(tab, camera.aiming, point)
+  tab.point_at(canvas, pixel.x, pixel.y)
+}
+
+fn readings(tab: BrowserTab) -> List<Text> { tab.texts(css(".reading"))[..2] }
+
+test "dragging the knobs sets the pass and the speed, within their limits" {
+  tab = open_page()
+  point_at(tab, Vector { x: 2.2 })
+  tab.pointer_down()
+  point_at(tab, Vector { y: 0.2 })
+  expect readings(tab) == ["5,000 km", "8.0 km/s"]
+  point_at(tab, Vector { x: 1.5 })
+  tab.pointer_up()
+  point_at(tab, Vector { x: 2.9 })
+  expect readings(tab) == ["25,000 km", "8.0 km/s"]
+
+  point_at(tab, Plan(Launch { moon: :pearl, height: 25, speed: 80, spin: 0 }).arrow_tip())
+  tab.pointer_down()
+  point_at(tab, start + Vector { y: -2.0 })
+  tab.pointer_up()
+  expect readings(tab) == ["25,000 km", "10.5 km/s"]
+}
+
+test "a drag in empty sky changes nothing, and one that's interrupted is undone" {
+  tab = open_blank_tab()
+  tab.add_touch_screen()
+  tab.visit("/")
+  empty = pixel_of(tab, camera.aiming, Vector { x: -3.5 })
+  circle = pixel_of(tab, camera.aiming, Vector { x: -2.2 })
+  nearer = pixel_of(tab, camera.aiming, Vector { x: -1.5 })
+  tab.finger_down(canvas, empty.x, empty.y)
+  tab.finger_move(canvas, nearer.x, nearer.y)
+  tab.finger_up()
+  expect readings(tab)[0] == "60,000 km"
+
+  tab.finger_down(canvas, circle.x, circle.y)
+  tab.finger_move(canvas, nearer.x, nearer.y)
+  expect readings(tab)[0] == "25,000 km"
+  tab.cancel_touch()
+  expect readings(tab)[0] == "60,000 km"
+}
+
+test "the sky can be dragged in flight, and goes back when the next launch is planned" {
+  tab = open_page()
+  tab.click("Send the moon")
+  tab.click("Pause")
+  wait(3s)
+  view = camera.following(Flight(Launch { moon: :pearl, height: 60, speed: 80, spin: 0 }).rocks, 0)
+  beside = Vector { x: -0.3, y: 1.45 }
+  expect color_of(tab, view, beside).r < 60
+
+  pixel = pixel_of(tab, view, Vector {})
+  tab.point_at(canvas, pixel.x, pixel.y)
+  tab.pointer_down()
+  tab.point_at(canvas, pixel.x, pixel_of(tab, view, beside).y)
+  tab.pointer_up()
+  wait(200ms)
+  expect color_of(tab, view, beside).r > 120
+
+  tab.click("Call it off")
+  wait(3s)
+  expect color_of(tab, camera.aiming, Vector { x: -0.3 }).r > 120
 }
