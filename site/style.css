@@ -49,7 +49,7 @@ h1, h2, h3 { font-weight: 500; letter-spacing: 0 }
 }
 
 h1 { font-size: 1.4rem; white-space: nowrap }
-main { display: grid; grid-template: "desk stage" minmax(0, 1fr) / 23rem minmax(0, 1fr) }
+main { display: grid; grid-template: "desk stage" minmax(0, 1fr) / min(23rem, 46vw) minmax(0, 1fr) }
 
 /* A material's name, after a dot of its color. */
 [class^="chip-"]::before {
@@ -69,5 +69,8 @@ main { display: grid; grid-template: "desk stage" minmax(0, 1fr) / 23rem minmax(
 
 @media (max-width: 800px) and (orientation: portrait) {
   .observatory { height: auto }
+  .observatory > header { flex-wrap: wrap; gap: 0.1rem 0; padding: 0.4rem 0.5rem 0.4rem 0.75rem }
+  .observatory > header > [role="tablist"] { order: 1; width: 100% }
+  h1 { font-size: 1.25rem }
   main { grid-template: "stage" auto "desk" auto / minmax(0, 1fr) }
 }

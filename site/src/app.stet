@@ -2,21 +2,33 @@ import icons { Icon }
 import site
 import widgets/toasts
 import widgets/tooltips
+import ./links
 import ./views/desk { Desk }
 import ./views/gallery
+import ./views/help
 import ./views/orders { OrderTabs }
 import ./views/stage { Stage }
 
 // The forces run several times faster as Wasm.
 const config = site.Config { base: "./", wasm: ["site/src/rules/physics"] }
 
+task open_link { links.follow() }
+
 view Page() {
-  <div class="observatory dark">
+  <div class="observatory dark" on.keydown={help.press(event)}>
     <header>
       <h1>"How to Ring a Planet"</h1>
       <OrderTabs/>
       <button class="ghost end" on.click={gallery.open_album()}>
         <Icon name={icons.images}/>"Album"
+      </button>
+      <button
+        class="ghost icon"
+        aria-label="How it works"
+        data-tip="How it works"
+        on.click={help.open()}
+      >
+        <Icon name={icons.circle_question_mark}/>
       </button>
     </header>
     <main>
@@ -24,6 +36,7 @@ view Page() {
       <Desk/>
     </main>
     <gallery.Gallery/>
+    <help.Help/>
     <toasts.ToastList/>
     <tooltips.Tooltips/>
   </div>

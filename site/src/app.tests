@@ -62,3 +62,24 @@ test "a paused flight stands still, and one that's called off starts afresh" {
   wait(1200ms)
   expect tab.texts(role(:timer)) == ["Day 1 of 7, 02:00"]
 }
+
+test "the page fits a phone, with the sky and the main button both in view" {
+  tab = open_page()
+  tab.resize(360, 740)
+  expect not tab.overflows_horizontally(css("html"))
+  tab.type("Spin", "5")
+  for target in [css("#sky"), css("#main-move")] {
+    box = tab.bounding_box(target)
+    expect box.y >= 0.0 and box.y + box.height <= 740.0
+  }
+
+  tab.click("Send the moon")
+  expect not tab.overflows_horizontally(css("html"))
+}
+
+test "clicking at random never breaks the page" {
+  set_time_limit(3m)
+  tab = open_page()
+  tab.set_frame_rate(2)
+  tab.run_random_steps(60)
+}

@@ -55,6 +55,7 @@ pub fn set_up(chosen: Order, planned: Launch) {
 }
 
 pub fn send_moon() {
+  if @phase != :aiming { return }
   fresh = Flight(@launch)
   @specks = fresh.specks()
   @flight = fresh

@@ -26,7 +26,6 @@ pub fn Plan.arrow_tip(self) -> Vector {
   start + @velocity * (length / @velocity.length())
 }
 
-
 pub type Knob = height | speed
 
 // The whole circle at the height of the pass can be dragged, as well as its knob.
@@ -90,7 +89,8 @@ fn Plan.paint_height(self, pen: Pen, lens: Lens) {
 
   pass = lens.pixel(@pass())
   paint_handle(pen, lens.pixel(@pass() / @pass().length()), pass)
-  label(pen, words.height(@launch), pass + Vector { x: 14.0, y: 26.0 }, gold)
+  beside = Vector { x: min(pass.x + 38.0, lens.size.x - 40.0), y: pass.y + 22.0 }
+  label(pen, words.height(@launch), beside, gold)
 }
 
 fn Plan.paint_speed(self, pen: Pen, lens: Lens) {

@@ -5,6 +5,7 @@ import widgets/dialog
 import widgets/toasts
 import ../album
 import ../game
+import ../links
 import ../paint/plate
 import ../rules/portrait { Portrait }
 import ../words
@@ -70,6 +71,9 @@ view Framed(portrait: Portrait) {
     <div class="actions">
       <button class="primary" on.click={await download(portrait)}>
         <Icon name={icons.download}/>"Save picture"
+      </button>
+      <button on.click={await links.copy_link(portrait)}>
+        <Icon name={icons.link}/>"Copy link"
       </button>
       <button on.click={reuse(portrait)}><Icon name={icons.orbit}/>"Use this launch"</button>
       <button class="ghost" on.click={discard(portrait)}>

@@ -42,7 +42,9 @@ pub fn press(event: PointerEvent, eye: Camera, planned: Plan) {
 pub fn move(event: PointerEvent, eye: Camera, planned: Plan) {
   lens = Lens(eye, size(event))
   if @grip is some(held) {
-    if held.pointer == event.id { game.aim(planned.dragged(held.knob, lens.point(pixel(event)))) }
+    if held.pointer == event.id {
+      game.aim(planned.dragged(held.knob, lens.point(pixel(event))))
+    }
   } else if game.phase == :aiming {
     @is_over_knob = planned.knob_at(pixel(event), lens) is not none
   } else if @pointers.move(event) is some(motion) {

@@ -30,3 +30,10 @@ h2 { font: 1.65rem / 1.15 var(--font-heading) }
 .aside { display: flex; justify-content: space-between; align-items: baseline; color: var(--faint); font-size: 0.78rem }
 .hint { padding: 0.5rem 0.7rem; border-radius: 8px; background: var(--raised); font-size: 0.85rem }
 .link { font-size: inherit }
+
+@media (max-width: 800px) {
+  .orders { gap: 0 }
+  .orders :global([role="tab"]) { padding: 4px 1px }
+  .stamp { min-width: 1.75rem; height: 1.75rem }
+  .stamp.wide { padding: 0 0.5rem; font-size: 0.8rem }
+}

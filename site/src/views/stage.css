@@ -6,5 +6,8 @@ canvas { position: absolute; inset: 0; width: 100%; height: 100%; touch-action: 
 .tip { position: absolute; inset: 1.25rem 1rem auto; color: var(--faint); font: italic 1.05rem / 1.3 var(--font-heading); text-align: center; pointer-events: none }
 
 @media (max-width: 800px) and (orientation: portrait) {
-  .stage { height: min(90vw, 55dvh) }
+  /* The sky stays in view while the controls scroll under it. */
+  .stage { position: sticky; top: 0; z-index: 1; height: min(84vw, 42dvh); border-bottom: 1px solid var(--rule) }
+  .tip { top: 0.5rem; font-size: 0.85rem }
+  .zoom { bottom: 2.75rem }
 }

@@ -96,7 +96,7 @@ pub view Stage() {
     <Verdict/>
     if game.phase == :aiming {
       <p class="tip">
-        "The planet pulls harder on the moon's near side than its far side. Drag the gold knobs to aim."
+        "Pass close enough, and the tide will pull the moon into a ring. Drag the gold knobs to aim."
       </p>
     } else {
       <div class="zoom">

@@ -1,0 +1,28 @@
+import test_tabs { css, role }
+import ./helpers { open_page, plan, send_and_skip, tally }
+
+with test_tabs
+
+test "a copied link sets up the same flight" {
+  set_time_limit(2m)
+  tab = open_page()
+  tab.click(role(:tab, "Passing Stranger"))
+  plan(tab, "Lychee", 48, 137, -3)
+  send_and_skip(tab)
+  first = tally(tab)
+  tab.click("See the portrait")
+  tab.click("Copy link")
+  (_, query) = (tab.copied() else "").cut('?')
+  expect query == "order=stranger&launch=lychee_48_137_-3"
+
+  tab.visit("/?{query else ""}")
+  expect tab.texts(css("h2")) == ["Passing Stranger"]
+  send_and_skip(tab)
+  expect tally(tab) == first
+}
+
+test "a damaged link says so, and leaves the page usable" {
+  tab = open_page(address: "/?order=beads&launch=pearl_900_80_0")
+  expect tab.is_visible("That link is damaged, so its launch couldn't be set up.")
+  expect tab.texts(css("h2")) == ["A First Ring"] and tab.value("Closest pass") == "60"
+}

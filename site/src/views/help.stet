@@ -1,0 +1,66 @@
+// How to play, how rocks are counted, and the keys.
+import widgets/dialog
+import widgets/shortcuts { Command }
+import ../game
+import ../rules/logbook { smallest_moonlet }
+import ../rules/moon { rock_count }
+import ./gallery
+
+type Shortcut = send | pause | skip | try_again | album | help
+
+const commands: List<Command<Shortcut>> = [
+  Command { id: :send, label: "Send the moon", keys: "s" },
+  Command { id: :pause, label: "Pause or resume", keys: "p" },
+  Command { id: :skip, label: "Skip to the end", keys: "e" },
+  Command { id: :try_again, label: "Plan another launch", keys: "r" },
+  Command { id: :album, label: "Open the album", keys: "a" },
+  Command { id: :help, label: "Show this help", keys: "?" },
+]
+
+var listener = shortcuts.Listener()
+var is_open = false
+
+pub fn open() { @is_open = true }
+
+pub fn press(event: KeyEvent) {
+  shortcut = @listener.press(event, commands) else return
+  match shortcut {
+    :send => game.send_moon()
+    :pause => game.toggle_pause()
+    :skip => game.skip_to_end()
+    :try_again => game.aim_again()
+    :album => gallery.open_album()
+    :help => open()
+  }
+}
+
+pub view Help() {
+  if @is_open {
+    <dialog.Dialog class="help" aria-label="How it works" on.close={@is_open = false}>
+      <h2 tabindex="-1" autofocus>"How it works"</h2>
+      <p>
+        "Your moon is {rock_count} loose rocks, held together only by their own gravity. Near the planet, its near side is pulled much harder than its far side, and that tide can tear it apart. Denser rock holds on better, so iron outlasts ice."
+      </p>
+      <p>
+        "The flight lasts a week. A thin haze rounds off the rocks' orbits, which would take collisions far longer. Then each rock is counted once:"
+      </p>
+      <dl class="fates">
+        <dt>"Moonlet"</dt>
+        <dd>
+          "It's one of {smallest_moonlet} or more that have stayed together for the last whole day."
+        </dd>
+        <dt>"Ring"</dt>
+        <dd>"It's any other rock that's still in orbit."</dd>
+        <dt>"Fallen"</dt>
+        <dd>"It hit the planet."</dd>
+        <dt>"Escaped"</dt>
+        <dd>"It went more than 400,000 km above the clouds."</dd>
+      </dl>
+      <p>
+        "The same launch always gives the same result, but rubble is chaotic. If you've only just missed, a small nudge may be all that it takes."
+      </p>
+      <shortcuts.Sheet class="wide-only" commands={commands}/>
+      <footer><button class="primary" on.click={@is_open = false}>"Got it"</button></footer>
+    </dialog.Dialog>
+  }
+}
