@@ -41,6 +41,15 @@ pub fn Flight.step(edit self) {
   claim old @is_over() or identical(@rocks, physics.after_step(old @rocks))
   claim if old @is_over() { identical(self, old self) } else { @steps == old @steps + 1 }
 
+  // The logbook gets one look at the real rocks each hour, and nothing in between.
+  claim if not old @is_over() and @steps % steps_per_hour == 0 {
+    every i, track in old @logbook.tracks {
+      @logbook.tracks[i] == track[1..] + [clumps.look(@rocks)[i]]
+    }
+  } else {
+    identical(@logbook, old @logbook)
+  }
+
   if @is_over() { return }
   @rocks = physics.after_step(@rocks)
   @steps += 1
@@ -52,6 +61,13 @@ pub fn Flight.specks(self) -> List<Speck> {
   claim result.size == rock_count
   claim every i, speck in result {
     speck.material == @launch.moon.material_at(i) and speck.fate == @logbook.fate(i)
+  }
+
+  claim if @is_over() {
+    every i, speck in result {
+      (speck.fate == :fallen) == (@rocks[i].place == :fallen)
+        and (speck.fate == :escaped) == (@rocks[i].place == :escaped)
+    }
   }
 
   List.filled_by(rock_count, i => Speck {

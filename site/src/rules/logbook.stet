@@ -58,7 +58,12 @@ pub fn Logbook.fate(self, rock: Int) -> Fate {
 }
 
 // How many rocks have been seen with this one at every look, counting itself.
-fn Logbook.company(self, rock: Int) -> Int { @tracks.count(track => track == @tracks[rock]) }
+fn Logbook.company(self, rock: Int) -> Int {
+  require 0 <= rock < @tracks.size
+  claim never panics
+
+  @tracks.count(track => track == @tracks[rock])
+}
 
 // A chance meeting never makes a moonlet. If a rock was in a small clump at any look in the last
 // day, it isn't counted in one, however large its clump is now.
@@ -73,4 +78,22 @@ pub proof fn a_moonlet_has_lasted(book: Logbook, rock: Int, look: Int) {
 pub proof fn companions_share_a_fate(book: Logbook, first: Int, second: Int) {
   require 0 <= first < book.tracks.size and 0 <= second < book.tracks.size
   claim if book.tracks[first] == book.tracks[second] { book.fate(first) == book.fate(second) }
+}
+
+// No moonlet is ever listed with fewer than ten rocks.
+pub proof fn a_moonlet_is_large_enough(book: Logbook, rock: Int) {
+  require 0 <= rock < book.tracks.size
+  claim if book.fate(rock) is :moonlet(clump) {
+    range_list(0, book.tracks.size).count(other => book.fate(other) == :moonlet(clump))
+      >= smallest_moonlet
+  }
+
+  rocks = range_list(0, book.tracks.size)
+  prove identical(rocks.map(other => book.tracks[other]), book.tracks)
+  prove rocks.count(other => book.tracks[other] == book.tracks[rock]) == book.company(rock)
+  prove every other in rocks {
+    if book.tracks[other] == book.tracks[rock] { book.fate(other) == book.fate(rock) }
+  } by {
+    companions_share_a_fate(book, other, rock)
+  }
 }
