@@ -89,11 +89,8 @@ pub proof fn a_moonlet_is_large_enough(book: Logbook, rock: Int) {
   }
 
   rocks = range_list(0, book.tracks.size)
-  prove identical(rocks.map(other => book.tracks[other]), book.tracks)
   prove rocks.count(other => book.tracks[other] == book.tracks[rock]) == book.company(rock)
   prove every other in rocks {
     if book.tracks[other] == book.tracks[rock] { book.fate(other) == book.fate(rock) }
-  } by {
-    companions_share_a_fate(book, other, rock)
   }
 }
