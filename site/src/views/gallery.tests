@@ -1,7 +1,11 @@
 import test_tabs { BrowserTab, becomes_true, css, role, wait }
 import ../helpers { open_page, plan, send_and_skip }
+import ../paint/camera { Lens }
+import ../paint/still { Still }
 import ../rules/flight { Flight }
 import ../rules/launch { Launch }
+import ../rules/order { Order }
+import ../rules/vector { Vector }
 
 with test_tabs
 
@@ -58,4 +62,26 @@ test "the album keeps one portrait of each launch, newest first, until it's dele
   tab.click("Use this launch")
   expect not tab.is_visible(role(:dialog)) and tab.is_checked("Lychee")
   expect tab.texts(css(".reading")) == ["100,000 km", "9.0 km/s", "0.8 turns a day backward"]
+}
+
+test "a portrait shows its own planet, and its moonlet clear of it" {
+  set_time_limit(2m)
+  result = Still.of(Flight.finished(Order.ice_and_ink.example()).specks())
+  moonlet = result.bodies.first_where(body => body.is_moonlet()) else panic("there's no moonlet")
+  tab = open_page(address: "/?order=ice_and_ink&launch={Order.ice_and_ink.example().code()}")
+  send_and_skip(tab)
+  tab.click("See the portrait")
+  wait(500ms)
+
+  // The plate takes the bottom 70 of the portrait's 600 units of height.
+  box = tab.bounding_box(css("#portrait"))
+  lens = Lens(result.camera(), Vector { x: box.width, y: box.height * 530.0 / 600.0 })
+  spot = lens.pixel(moonlet.center.turned(moonlet.angle_after(result.best_time())))
+  teal = tab.color_at(css("#portrait"), lens.planet.x - 30.0, lens.planet.y - 30.0)
+  expect (spot - lens.planet).length() > 1.5 * lens.scale
+  expect teal.g > teal.r + 20 and teal.g > 120
+
+  // There are chinks between rocks, so this looks along a line through the moonlet's iron middle.
+  middle = List.filled_by(15, i => tab.color_at(css("#portrait"), spot.x + F64(i - 7), spot.y))
+  expect middle.count(it => it.b > it.r + 20 and it.r > it.g > 50) >= 10
 }

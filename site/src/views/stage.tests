@@ -114,3 +114,19 @@ test "the sky can be dragged in flight, and goes back when the next launch is pl
   wait(3s)
   expect color_of(tab, camera.aiming, Vector { x: -0.3 }).r > 120
 }
+
+test "the buttons zoom out, and hand the camera back" {
+  tab = open_page()
+  tab.click("Send the moon")
+  tab.click("Pause")
+  wait(3s)
+  view = camera.following(Flight(Launch { moon: :pearl, height: 60, speed: 80, spin: 0 }).rocks, 0)
+  clouds = Vector { x: -0.3 }
+  tab.click("Zoom out")
+  wait(200ms)
+  expect color_of(tab, view, clouds).r < 60 and color_of(tab, view.zoomed(0.5), clouds).r > 120
+
+  tab.click(css(".zoom button:last-child"))
+  wait(3s)
+  expect color_of(tab, view, clouds).r > 120
+}
