@@ -16,7 +16,7 @@ It's written in Stet, whose pages are experimental. It has only been tried in Ch
 ## What the brief left open
 
 - **The forces** are the planet's gravity, the rocks' gravity on each other, their collisions, and a thin haze. The haze slows motion toward and away from the planet, and stands in for the thousands of orbits in which collisions would round off a real ring. The sky is flat, the planet doesn't move, and gravity between rocks is blurred over about two rocks' widths.
-- **A moonlet** is 10 or more rocks that have been in one clump at every hourly look for the last 24 hours. A moon that survives is one large moonlet, and a piece that breaks off it is a moonlet at once.
+- **A moonlet** is 10 or more rocks that have been in one clump at every hourly look for the last 24 hours. The moon counts as having been whole before its launch. One that survives is a large moonlet, and a piece that breaks off it is a moonlet at once.
 - **The ring** is every other rock that's still aloft, including a far straggler, and one that has only just joined a moonlet.
 - **A rock has fallen** when its center goes below the clouds, and **escaped** when it's 400,000 km above them. Neither comes back.
 - **An order** is judged at the end of the week, and percentages are rounded down. Changing to another order calls off a flight. A filled order stays filled, even if its portrait is deleted.

@@ -74,6 +74,14 @@ pub proof fn a_moonlet_has_lasted(book: Logbook, rock: Int, look: Int) {
   }
 }
 
+// Enough rocks that have been in the same clump at every look are never passed over as ring.
+pub proof fn lasting_company_is_a_moonlet(book: Logbook, rock: Int) {
+  require 0 <= rock < book.tracks.size
+
+  spec own = book.tracks[rock]
+  claim book.tracks.count(track => track == own) < smallest_moonlet or book.fate(rock) != :ring
+}
+
 // Rocks that have stayed together are never split between a moonlet and the ring, or two moonlets.
 pub proof fn companions_share_a_fate(book: Logbook, first: Int, second: Int) {
   require 0 <= first < book.tracks.size and 0 <= second < book.tracks.size
