@@ -1,0 +1,169 @@
+// Sets whole steps of the physics beside a slow, plain model of the four forces. The model has its
+// own numbers and its own arithmetic, so that a slip in physics.stet can't change both.
+//
+// If a test here fails, the physics has gained, lost or changed a force. Don't copy the change into
+// the model unless README.md is to name it too.
+import ./flight { Flight }
+import ./launch { Launch }
+import ./material { Material }
+import ./physics { Place, Rock }
+import ./vector { Vector }
+
+table density(material: Material) -> F64 {
+  :ice    => 1.0
+  :sulfur => 1.3
+  :clay   => 1.7
+  :iron   => 3.2
+}
+
+fn mass(rock: Rock) -> F64 { 0.045 * density(rock.material) * rock.radius * rock.radius }
+fn size(arrow: Vector) -> F64 { (arrow.x * arrow.x + arrow.y * arrow.y).sqrt() }
+
+// How much of `velocity` is in the direction of `way`, whose size is 1.
+fn along(way: Vector, velocity: Vector) -> F64 { way.x * velocity.x + way.y * velocity.y }
+
+// Each of the four forces is given as the acceleration of `rock`.
+fn planet_gravity(rock: Rock) -> Vector { -rock.position / size(rock.position).powi(3) }
+
+fn haze(rock: Rock) -> Vector {
+  up = rock.position / size(rock.position)
+  up * (-0.03 * along(up, rock.velocity))
+}
+
+fn rock_gravity(rock: Rock, sky: [Rock]) -> Vector {
+  var total = Vector {}
+  for other in sky {
+    if other.place != :aloft { continue }
+    toward = other.position - rock.position
+    total += toward * (mass(other) / size(toward).hypot(0.05).powi(3))
+  }
+
+  total
+}
+
+// This tries every other rock, however far off it was when the step began.
+fn collisions(rock: Rock, sky: [Rock]) -> Vector {
+  var total = Vector {}
+  for other in sky {
+    away = rock.position - other.position
+    overlap = rock.radius + other.radius - size(away)
+    if overlap <= 0.0 or size(away) == 0.0 or other.place != :aloft { continue }
+    way = away / size(away)
+    push = 625.0 * overlap - 17.5 * along(way, rock.velocity - other.velocity)
+    if push > 0.0 {
+      total += way * (push * mass(other) / (mass(rock) + mass(other)))
+    }
+  }
+
+  total
+}
+
+fn sped_up(rock: Rock, change: Vector) -> Rock {
+  if rock.place == :aloft { Rock { ..rock, velocity: rock.velocity + change } } else { rock }
+}
+
+fn moved(rock: Rock, time: F64) -> Rock {
+  if rock.place != :aloft { return rock }
+  velocity = rock.velocity + (planet_gravity(rock) + haze(rock)) * time
+  position = rock.position + velocity * time
+  km_above_clouds = (size(position) - 1.0) * 50_000.0
+  place: Place = if km_above_clouds < 0.0 {
+    :fallen
+  } else if km_above_clouds > 400_000.0 {
+    :escaped
+  } else {
+    :aloft
+  }
+
+  Rock { ..rock, position, velocity, place }
+}
+
+// The rocks' gravity acts once in a step, and the other three forces at each of its four ticks.
+fn plain_step(before: [Rock]) -> List<Rock> {
+  var sky = before.map(rock => sped_up(rock, rock_gravity(rock, before) * 0.08))
+  for _ in 0..4 {
+    sky = sky.map(rock => moved(sped_up(rock, collisions(rock, sky) * 0.02), 0.02))
+  }
+
+  sky
+}
+
+// The first rock that isn't where the model has it, allowing only for rounding.
+fn stray(before: [Rock], after: [Rock]) -> (Rock, Rock)? {
+  for i, modeled in plain_step(before) {
+    rock = after[i]
+    is_same = (rock.material, rock.radius, rock.place)
+        == (modeled.material, modeled.radius, modeled.place)
+      and size(rock.position - modeled.position) < 1e-12
+      and size(rock.velocity - modeled.velocity) < 1e-12
+
+    if not is_same { return (rock, modeled) }
+  }
+
+  none
+}
+
+// Between them, these graze the clouds, fall, escape, leave a ring and gather into moonlets.
+test "the steps of real flights are just the four forces" {
+  set_time_limit(3m)
+  code = each("gobstopper_18_105_8", "lychee_5_70_-15", "bonbon_80_70_15", "apricot_45_140_15")
+  var flight = Flight(Launch.from_code(code) else panic("that's no launch"))
+  while not flight.is_over() {
+    before = flight.rocks
+    flight.step()
+
+    // The model is slow, so after the first pass it only checks one step in each hour or so.
+    if flight.hour() < 12 or flight.steps % 19 == 0 { expect stray(before, flight.rocks) is none }
+  }
+}
+
+test "the steps of any launch's first day are just the four forces" (launch: Launch) {
+  set_time_limit(3m)
+  var flight = Flight(launch)
+  while flight.hour() < 24 {
+    before = flight.rocks
+    flight.step()
+    if flight.steps % 43 == 1 { expect stray(before, flight.rocks) is none }
+  }
+}
+
+// A rock in a small heap. Each number is a share of its range, in 255ths.
+data Piece { material: Material, place: Place, size: u8, spot: (u8, u8), jostle: (u8, u8) }
+
+fn centered(shares: (u8, u8)) -> Vector {
+  Vector { x: F64(shares.0), y: F64(shares.1) } / 255.0 - 0.5
+}
+
+test "a heap feels the same four forces at every height" (
+  pieces: List<Piece>,
+  bearing: u8,
+  drift: (u8, u8),
+) {
+  set_time_limit(2m)
+
+  // Where two centers meet, rounding alone decides which way they're pushed.
+  var spaced = List<Piece>()
+  for piece in pieces {
+    is_clear = spaced.all(other => size(centered(other.spot) - centered(piece.spot)) > 0.05)
+    if is_clear { spaced.push(piece) }
+  }
+
+  // The heap's center goes from the clouds to the edge of the sky, 2,500 km at a time.
+  for height in 0..=160 {
+    center = Vector { x: 1.0 + F64(height) / 20.0 }.turned(F64(bearing))
+    heap = spaced.map(piece => Rock {
+      material: piece.material,
+      radius: 0.011 + 0.007 * F64(piece.size) / 255.0,
+      position: center + centered(piece.spot) * 0.1,
+      velocity: centered(drift) * 2.5 + centered(piece.jostle) * 0.3,
+      place: piece.place,
+    })
+
+    expect stray(heap, physics.after_step(heap)) is none
+  }
+}
+
+test "rocks with the very same center don't push each other" {
+  rock = Rock { material: :ice, radius: 0.011, position: Vector { x: 4.0 }, velocity: Vector {} }
+  expect stray([rock, rock], physics.after_step([rock, rock])) is none
+}
