@@ -19,6 +19,9 @@ pub data Census {
 pub fn Census.of(specks: [Speck]) -> Census {
   claim result.sorts(specks)
 
+  // Only a moonlet that has rocks is listed, so an empty one can't pad their number.
+  claim every clump, _ in result.moonlets { specks.any(speck => speck.fate == :moonlet(clump)) }
+
   // No rock is lost, counted twice or turned into another material.
   claim result.all_rocks() == specks.size
   claim every material: Material {
@@ -79,11 +82,28 @@ pub spec fn Census.all_of(self, material: Material) -> Int {
 }
 
 // How many rocks are in all the moonlets together.
-pub fn Census.in_moonlets(self) -> Int { @moonlets.values().sum(mix => mix.total()) }
+pub fn Census.in_moonlets(self) -> Int {
+  // So the four figures of a tally add up to all the rocks.
+  claim @ring.total() + result + @fallen.total() + @escaped.total() == @all_rocks()
+
+  proof totals_add_up(@moonlets.values())
+  @moonlets.values().sum(mix => mix.total())
+}
+
+proof fn totals_add_up(mixes: [Mix]) {
+  claim mixes.sum(mix => mix.total())
+    == mixes.sum(mix => mix.of(:ice))
+      + mixes.sum(mix => mix.of(:sulfur))
+      + mixes.sum(mix => mix.of(:clay))
+      + mixes.sum(mix => mix.of(:iron))
+
+  if mixes.size > 0 { totals_add_up(mixes[..mixes.size - 1]) }
+}
 
 // The largest comes first.
 pub fn Census.moonlets_by_size(self) -> List<Mix> {
   claim is_permutation(result, @moonlets.values())
+  claim every i in 1..result.size { result[i - 1].total() >= result[i].total() }
 
   @moonlets.values().sorted_by(mix => -mix.total())
 }

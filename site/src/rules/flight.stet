@@ -78,6 +78,7 @@ pub fn Flight.specks(self) -> List<Speck> {
 }
 
 pub fn Flight.census(self) -> Census {
+  claim result.sorts(@specks())
   claim result.all_rocks() == rock_count
   claim every material: Material {
     result.all_of(material)

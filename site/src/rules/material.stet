@@ -7,7 +7,7 @@ pub table Material | label: Str | adjective: Str | density: F64 {
 }
 
 // How many rocks there are of each material in some part of the sky.
-pub data Mix { ice: Int = 0, sulfur: Int = 0, clay: Int = 0, iron: Int = 0 }
+pub data Mix { ice: Size = 0, sulfur: Size = 0, clay: Size = 0, iron: Size = 0 }
 
 pub fn Mix.of(self, material: Material) -> Int {
   match material {
@@ -27,18 +27,31 @@ pub fn Mix.add(edit self, material: Material) {
   }
 }
 
-pub fn Mix.total(self) -> Int { @ice + @sulfur + @clay + @iron }
+pub fn Mix.total(self) -> Int {
+  claim result == Material.all.sum(material => @of(material))
+
+  @ice + @sulfur + @clay + @iron
+}
 
 // The material's share of the rocks. It's rounded down, so that it never shows a goal as reached
 // too soon.
 pub fn Mix.percent(self, material: Material) -> Int {
-  claim @total() <= 0 or @of(material) < 0 or result * @total() <= 100 * @of(material)
+  claim if @total() > 0 {
+    result * @total() <= 100 * @of(material) < (result + 1) * @total()
+  }
+
+  claim if @total() == 0 { result == 0 }
+  claim 0 <= result <= 100
 
   if @total() == 0 { 0 } else { 100 * @of(material) / @total() }
 }
 
 // The material that makes up at least half of the rocks. In a tie, it's the denser.
 pub fn Mix.main_material(self) -> Material? {
+  claim (result is none)
+    == (@total() == 0 or every material: Material { 2 * @of(material) < @total() })
+  claim if result is some(main) { 2 * @of(main) >= @total() }
+
   Material.all.last_where(material => @percent(material) >= 50)
 }
 
