@@ -13,6 +13,22 @@ It's written in Stet, whose pages are experimental. It has only been tried in Ch
     stet test --thorough --scripts    # runs the tests, which need Chromium
     stet release                      # writes the site to site/dist
 
+## The orders
+
+| Order | What it asks for |
+|-|-|
+| A First Ring | A ring of 230 rocks |
+| The Keepsake | A ring of 40 rocks, a moonlet of 250, and at most 10 fallen or escaped |
+| A String of Beads | 5 moonlets |
+| Ice and Ink | A ring of 80 rocks that's 80% ice, and exactly one moonlet, which is 50% iron |
+| Shooting Stars | 150 rocks fallen, a ring of 100, and at most 10 escaped |
+| The Gold Band | A ring of 80 rocks that's 85% sulfur |
+| Passing Stranger | A ring of 60 rocks that's 95% ice, 250 escaped, and no moonlets |
+| A Bit of Everything | A ring of 200 rocks, with 10% of each material |
+| Salt and Pepper | A ring of 120 rocks, a moonlet that's 80% ice, and one that's 50% iron |
+
+Each figure is the least that will do, unless it says otherwise.
+
 ## What the brief left open
 
 - **The forces** are the planet's gravity, the rocks' gravity on each other, their collisions, and a thin haze. The haze slows motion toward and away from the planet, and stands in for the thousands of orbits in which collisions would round off a real ring. The sky is flat, the planet doesn't move, and gravity between rocks is blurred over about two rocks' widths.
@@ -32,7 +48,7 @@ These hold for every launch, in any call that doesn't panic. The claims are in s
 - **Every rock is counted exactly once.** The census puts each rock under its own fate and material, and the ring, moonlets, fallen and escaped add up to the moon, material by material. At the end, just the rocks that the simulation has as fallen or escaped are counted that way (census.stet, flight.stet).
 - **Moonlets are rocks that stay together.** A rock that's aloft is in a moonlet just when at least 10 rocks, counting itself, were seen in its clump at each of the last 25 hourly looks. So a chance meeting never makes one, and none has fewer than 10 rocks (logbook.stet, flight.stet). Finding the clumps at each look is only tested.
 - **Only the physics moves rocks.** Each step's rocks are the result of one function of the rocks before it, so the order, the clock and the counting have no say (flight.stet). That this function applies just the four forces, and applies them correctly, is only tested.
-- **An order is filled just when all its wishes are met,** and never by a sky with no ring and at most one moonlet (order.stet). Reading each wish's figure from the census is only tested.
+- **An order is filled just when the census has what the table above asks for,** and never by a sky with no ring and at most one moonlet (order.stet). Each wish's figure is read correctly from the census, and a percentage is the exact share, rounded down (wish.stet, material.stet).
 
 ### Only tested
 

@@ -43,7 +43,16 @@ pub fn Mix.percent(self, material: Material) -> Int {
   claim if @total() == 0 { result == 0 }
   claim 0 <= result <= 100
 
+  // Rounding never fills or misses a goal that the exact share wouldn't.
+  claim every goal in 1..=100 { (result >= goal) == @has_share(material, goal) }
+
   if @total() == 0 { 0 } else { 100 * @of(material) / @total() }
+}
+
+pub spec fn Mix.has_share(self, material: Material, percent: Int) -> Bool {
+  opaque
+
+  @total() > 0 and 100 * @of(material) >= percent * @total()
 }
 
 // The material that makes up at least half of the rocks. In a tie, it's the denser.

@@ -2,6 +2,7 @@
 import json { Json }
 import ./census { Census }
 import ./launch { Launch }
+import ./material { Material }
 import ./planet { Planet }
 import ./wish { Wish }
 
@@ -100,6 +101,7 @@ pub const commissions: List<Order> = Order.all.filter(order => order != :free_pl
 
 pub fn Order.is_filled_by(self, census: Census) -> Bool {
   claim result == (self != :free_play and every wish in @wishes() { wish.is_met(census) })
+  claim result == @terms_are_met(census)
 
   // Nobody is satisfied by a moon that was left whole, or by an empty sky.
   claim if census.ring.total() == 0 and census.moonlets.size <= 1 { not result }
@@ -107,8 +109,39 @@ pub fn Order.is_filled_by(self, census: Census) -> Bool {
   not @wishes().is_empty() and @wishes().all(wish => wish.is_met(census))
 }
 
+// What each order asks for, as README.md lists it. This is said afresh, with no wishes or rounded
+// percentages, so that a slip in those can't change it too.
+spec fn Order.terms_are_met(self, census: Census) -> Bool {
+  (ring, moonlets) = (census.ring, census.moonlets.values())
+  (fallen, escaped) = (census.fallen.total(), census.escaped.total())
+  match self {
+    :first_ring => ring.total() >= 230
+    :keepsake =>
+      ring.total() >= 40 and moonlets.any(it => it.total() >= 250) and fallen + escaped <= 10
+    :beads => moonlets.size >= 5
+    :ice_and_ink => ring.total() >= 80
+      and ring.has_share(:ice, 80)
+      and moonlets.size == 1
+      and moonlets.any(it => it.has_share(:iron, 50))
+    :meteors => fallen >= 150 and ring.total() >= 100 and escaped <= 10
+    :gold_band => ring.total() >= 80 and ring.has_share(:sulfur, 85)
+    :stranger =>
+      ring.total() >= 60 and ring.has_share(:ice, 95) and escaped >= 250 and moonlets.is_empty()
+    :rainbow => ring.total() >= 200 and every material: Material { ring.has_share(material, 10) }
+    :salt_and_pepper => ring.total() >= 120
+      and moonlets.any(it => it.has_share(:ice, 80))
+      and moonlets.any(it => it.has_share(:iron, 50))
+    :free_play => false
+  }
+}
+
 // The first order that's still open, looking onward from this one and then from the start.
 pub fn Order.next_open(self, filled: [Order]) -> Order? {
+  claim if result is some(next) { next != self and next != :free_play and not filled.has(next) }
+  claim if result is none {
+    every order: Order { order == self or order == :free_play or filled.has(order) }
+  }
+
   open = commissions.filter(order => order != self and not filled.has(order))
   open.first_where(order => Int(order) > Int(self)) else open.first()
 }

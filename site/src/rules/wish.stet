@@ -21,6 +21,8 @@ pub data Wish { measure: Measure, goal: Goal }
 pub fn Wish.new(measure: Measure, goal: Goal) -> Wish { Wish { measure, goal } }
 
 pub fn Measure.read(self, census: Census) -> Int {
+  claim @is_figure(census, result)
+
   match self {
     :ring_rocks => census.ring.total()
     :ring_share(material) => census.ring.percent(material)
@@ -32,6 +34,24 @@ pub fn Measure.read(self, census: Census) -> Int {
     :fallen => census.fallen.total()
     :escaped => census.escaped.total()
     :lost => census.fallen.total() + census.escaped.total()
+  }
+}
+
+spec fn Measure.is_figure(self, census: Census, figure: Int) -> Bool {
+  moonlets = census.moonlets.values()
+  match self {
+    :ring_rocks => figure == census.ring.total()
+    :ring_share(material) => figure == census.ring.percent(material)
+    :ring_rarest_share => every material: Material { figure <= census.ring.percent(material) }
+      and any material: Material { figure == census.ring.percent(material) }
+    :moonlets => figure == moonlets.size
+    :moonlet_share(material) => moonlets.all(it => it.percent(material) <= figure)
+      and (figure == 0 or moonlets.any(it => it.percent(material) == figure))
+    :largest_moonlet => moonlets.all(it => it.total() <= figure)
+      and (figure == 0 or moonlets.any(it => it.total() == figure))
+    :fallen => figure == census.fallen.total()
+    :escaped => figure == census.escaped.total()
+    :lost => figure == census.fallen.total() + census.escaped.total()
   }
 }
 

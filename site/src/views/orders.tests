@@ -71,3 +71,61 @@ test "a double click sends the moon, and doesn't go on to skip its flight" {
   wait(700ms)
   expect tab.texts(role(:timer)) == ["Day 1 of 7, 01:00"]
 }
+
+test "each order's card lists just what README.md says that it asks for" {
+  tab = open_page()
+  cards: List<(Str, List<Text>)> = [
+    ("A First Ring", ["A ring of at least 230 rocks"]),
+    (
+      "The Keepsake",
+      [
+        "A ring of at least 40 rocks",
+        "A moonlet of at least 250 rocks",
+        "At most 10 rocks fallen or escaped",
+      ],
+    ),
+    ("A String of Beads", ["At least 5 moonlets"]),
+    (
+      "Ice and Ink",
+      [
+        "A ring of at least 80 rocks",
+        "A ring that's at least 80% ice",
+        "Exactly 1 moonlet",
+        "A moonlet that's at least 50% iron",
+      ],
+    ),
+    (
+      "Shooting Stars",
+      ["At least 150 rocks fallen", "A ring of at least 100 rocks", "At most 10 rocks escaped"],
+    ),
+    ("The Gold Band", ["A ring of at least 80 rocks", "A ring that's at least 85% sulfur"]),
+    (
+      "Passing Stranger",
+      [
+        "A ring of at least 60 rocks",
+        "A ring that's at least 95% ice",
+        "At least 250 rocks escaped",
+        "No moonlets",
+      ],
+    ),
+    (
+      "A Bit of Everything",
+      ["A ring of at least 200 rocks", "At least 10% of each material in it"],
+    ),
+    (
+      "Salt and Pepper",
+      [
+        "A ring of at least 120 rocks",
+        "A moonlet that's at least 80% ice",
+        "A moonlet that's at least 50% iron",
+      ],
+    ),
+    ("Free play", []),
+  ]
+
+  expect cards.size == Order.all.size
+  for (title, wishes) in cards {
+    tab.click(role(:tab, title))
+    expect tab.texts(css(".wanted")) == wishes
+  }
+}
