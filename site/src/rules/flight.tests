@@ -1,3 +1,4 @@
+import ./logbook { Fate }
 import ./material { Mix }
 
 fn angular_momentum(rocks: [Rock]) -> F64 {
@@ -64,4 +65,22 @@ test "no rocks pass through each other, even in the most violent flight" {
       expect aloft[..i].all(other => (other.position - rock.position).length() > 0.005)
     }
   }
+}
+
+test "moonlets of 10 and 17 that meet in a flight's last hours are counted as one of 27" {
+  var flight = Flight(Launch { moon: :bonbon, height: 87, speed: 77, spin: 12 })
+  fly_until(hours_in_flight - 3, edit flight)
+  earlier = flight.specks()
+  fly_until(hours_in_flight, edit flight)
+
+  var origins = Map<Fate, List<Fate>>()
+  for i, speck in flight.specks() {
+    if speck.fate is :moonlet(_) { origins.get_or_insert(speck.fate, []).push(earlier[i].fate) }
+  }
+
+  merged = origins.values().first_where(it => it.size == 27) else panic("no moonlet has 27 rocks")
+  expect merged.all(fate => fate is :moonlet(_))
+  var parts = Map<Fate, Int>()
+  for fate in merged { parts.get_or_insert(fate, 0) += 1 }
+  expect parts.values().sorted() == [10, 17]
 }

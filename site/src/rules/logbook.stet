@@ -1,5 +1,6 @@
 // Tells moonlets from ring rocks by who has stayed with whom. The sky is looked at once an hour,
-// and a moonlet is ten or more rocks that have shared a clump at every look for a whole day.
+// and a rock is in a moonlet if it's one of ten or more that have shared a clump at every look for
+// a whole day. Two such groups that meet are one moonlet at once, since the player sees one body.
 import json { Json }
 import ./clumps { Sighting }
 
@@ -38,7 +39,13 @@ pub fn Logbook.record(edit self, seen: [Sighting]) {
   }
 }
 
-pub fn Logbook.latest(self, rock: Int) -> Sighting { @tracks[rock][looks_kept - 1] }
+pub fn Logbook.latest(self, rock: Int) -> Sighting {
+  require 0 <= rock < @tracks.size
+  claim never panics
+  claim result == @tracks[rock].last()
+
+  @tracks[rock][looks_kept - 1]
+}
 
 pub fn Logbook.fate(self, rock: Int) -> Fate {
   require 0 <= rock < @tracks.size
@@ -63,6 +70,26 @@ fn Logbook.company(self, rock: Int) -> Int {
   claim never panics
 
   @tracks.count(track => track == @tracks[rock])
+}
+
+// The rule in README.md's own numbers: a rock that's aloft is in a moonlet just when 10 or more,
+// counting itself, were in its clump at all of the last 25 looks.
+pub proof fn ten_rocks_for_a_day(book: Logbook, rock: Int) {
+  require 0 <= rock < book.tracks.size
+
+  spec own = book.tracks[rock]
+  claim own.size == 25
+  claim (book.fate(rock) is :moonlet(_))
+    == (own[24] is :in_clump(_) and book.tracks.count(track => track == own) >= 10)
+}
+
+// Moonlets are counted as one just when they're in one clump now, however lately they met.
+pub proof fn one_body_is_one_moonlet(book: Logbook, first: Int, second: Int) {
+  require 0 <= first < book.tracks.size and 0 <= second < book.tracks.size
+  claim if book.fate(first) is :moonlet(_) and book.fate(second) is :moonlet(_) {
+    (book.fate(first) == book.fate(second))
+      == (book.tracks[first].last() == book.tracks[second].last())
+  }
 }
 
 // A chance meeting never makes a moonlet. If a rock was in a small clump at any look in the last

@@ -49,3 +49,9 @@ test "rocks that fall or escape together are no moonlet" {
   book = Logbook(List.filled(12, Sighting.fallen) + List.filled(12, Sighting.escaped))
   expect fates(book) == List.filled(12, Fate.fallen) + List.filled(12, Fate.escaped)
 }
+
+test "two moonlets that have been apart all day are one as soon as they meet" {
+  var book = Logbook(clumps_of([10, 17, 9]))
+  book.record(clumps_of([36]))
+  expect fates(book) == List.filled(27, Fate.moonlet(0)) + List.filled(9, Fate.ring)
+}
