@@ -46,7 +46,7 @@ These hold for every launch, in any call that doesn't panic. The claims are in s
 
 - **Every rock keeps its material.** A flight always has its moon's 360 rocks, each of the material that it started with. One that has fallen or escaped never changes again (flight.stet, physics.stet).
 - **Every rock is counted exactly once.** The census puts each rock under its own fate and material, and the ring, moonlets, fallen and escaped add up to the moon, material by material. At the end, just the rocks that the simulation has as fallen or escaped are counted that way (census.stet, flight.stet).
-- **Moonlets are rocks that stay together.** A rock that's aloft is in a moonlet just when at least 10 rocks, counting itself, were seen in its clump at each of the last 25 hourly looks. So a chance meeting never makes one, and none has fewer than 10 rocks (logbook.stet, flight.stet). Finding the clumps at each look is only tested.
+- **Moonlets are rocks that stay together.** A rock that's aloft is in a moonlet just when at least 10 rocks, counting itself, were seen in its clump at each of the last 25 hourly looks. So a chance meeting of loose rocks never makes one, and none has fewer than 10 rocks. Two such rocks are in the same moonlet just when they're in the same clump now (logbook.stet, flight.stet). A clump is just the rocks that a chain of links joins (clumps.stet). Whether two rocks are near enough to be linked is only tested.
 - **Only the physics moves rocks.** Each step's rocks are the result of one function of the rocks before it, so the order, the clock and the counting have no say (flight.stet). That this function applies just the four forces, and applies them correctly, is only tested.
 - **An order is filled just when the census has what the table above asks for,** and never by a sky with no ring and at most one moonlet (order.stet). Each wish's figure is read correctly from the census, and a percentage is the exact share, rounded down (wish.stet, material.stet).
 

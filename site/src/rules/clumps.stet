@@ -15,6 +15,24 @@ pub fn look(rocks: [Rock]) -> List<Sighting> {
   claim every i, rock in rocks { (result[i] == :fallen) == (rock.place == :fallen) }
   claim every i, rock in rocks { (result[i] == :escaped) == (rock.place == :escaped) }
 
+  // Linked rocks are in one clump.
+  claim every a, rock in rocks {
+    every b in 0..a {
+      if are_linked(rock, rocks[b]) { result[a] == result[b] }
+    }
+  }
+
+  // However the rocks are sorted into two sides with no link between them, no clump is on both.
+  claim every sides: List<Bool> {
+    if cuts_no_link(sides, rocks) {
+      every a in 0..rocks.size {
+        every b in 0..a {
+          if result[a] is :in_clump(_) and result[a] == result[b] { sides[a] == sides[b] }
+        }
+      }
+    }
+  }
+
   numbers = clump_numbers(rocks)
   List.filled_by(rocks.size, i => match rocks[i].place {
     :aloft => Sighting.in_clump(numbers[i])
@@ -23,15 +41,55 @@ pub fn look(rocks: [Rock]) -> List<Sighting> {
   })
 }
 
+spec fn cuts_no_link(sides: [Bool], rocks: [Rock]) -> Bool {
+  sides.size == rocks.size and every a, rock in rocks {
+    every b in 0..a {
+      if are_linked(rock, rocks[b]) { sides[a] == sides[b] }
+    }
+  }
+}
+
+// Each of the first `count` rocks is in the same set as the earlier rocks that it's linked to.
+spec fn joins_links(clumps: graph.UnionFind, rocks: [Rock], count: Int) -> Bool {
+  require 0 <= count <= rocks.size
+
+  every a in 0..count {
+    every b in 0..a {
+      if are_linked(rocks[a], rocks[b]) { clumps.smallest_in_set(a) == clumps.smallest_in_set(b) }
+    }
+  }
+}
+
+spec fn joins_only_links(clumps: graph.UnionFind, rocks: [Rock]) -> Bool {
+  every sides: List<Bool> {
+    if cuts_no_link(sides, rocks) {
+      every a in 0..rocks.size {
+        every b in 0..rocks.size {
+          if clumps.smallest_in_set(a) == clumps.smallest_in_set(b) { sides[a] == sides[b] }
+        }
+      }
+    }
+  }
+}
+
 fn clump_numbers(rocks: [Rock]) -> List<Size> {
   var clumps = graph.UnionFind.new()
   for a, rock in rocks {
+    invariant joins_links(clumps, rocks, a) and joins_only_links(clumps, rocks)
+
     for b in 0..a {
+      invariant joins_links(clumps, rocks, a) and joins_only_links(clumps, rocks)
+      invariant every done in 0..b {
+        if are_linked(rock, rocks[done]) {
+          clumps.smallest_in_set(a) == clumps.smallest_in_set(done)
+        }
+      }
+
       if are_linked(rock, rocks[b]) { _ = clumps.union(a, b) }
     }
   }
 
-  List.filled_by(rocks.size, i => clumps.find(i))
+  clumps.labels(rocks.size)
 }
 
 fn are_linked(first: Rock, second: Rock) -> Bool {

@@ -1,3 +1,5 @@
+import ./flight { Flight, hours_in_flight }
+import ./launch { Launch }
 import ./physics { Place }
 import ./vector { Vector }
 
@@ -34,5 +36,43 @@ test "clumps match a plain flood fill" (spots: List<(u8, u8)>) {
     }
 
     expect seen[first] == :in_clump(reached.min() else first)
+  }
+}
+
+// Each clump is flooded from its first rock, through gaps of under half of two rocks' radii.
+fn plain_look(rocks: [Rock]) -> List<Sighting> {
+  var seen = rocks.map(rock => match rock.place {
+    :aloft => Sighting.in_clump(-1)
+    :fallen => Sighting.fallen
+    :escaped => Sighting.escaped
+  })
+
+  for first in 0..rocks.size {
+    if seen[first] != :in_clump(-1) { continue }
+    seen[first] = :in_clump(first)
+    var pending: List<Int> = [first]
+    while pending.pop() is some(next) {
+      for i, rock in rocks {
+        if seen[i] != :in_clump(-1) { continue }
+        touching = rock.radius + rocks[next].radius
+        if (rock.position - rocks[next].position).length() - touching < touching / 2.0 {
+          seen[i] = :in_clump(first)
+          pending.push(i)
+        }
+      }
+    }
+  }
+
+  seen
+}
+
+test "every hourly look at a real flight matches a plain flood fill" {
+  set_time_limit(2m)
+  code = each("gobstopper_18_105_8", "bonbon_87_77_12")
+  var flight = Flight(Launch.from_code(code) else panic("that's no launch"))
+  for hour in 0..=hours_in_flight {
+    while flight.hour() < hour { flight.step() }
+
+    expect look(flight.rocks) == plain_look(flight.rocks)
   }
 }
