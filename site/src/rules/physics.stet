@@ -55,16 +55,31 @@ pub fn planet_pull(position: Vector, velocity: Vector) -> Vector {
 export fn after_step(take rocks: List<Rock>) -> List<Rock> {
   claim result.size == old rocks.size
   claim every i, rock in old rocks { result[i].material == rock.material }
+  claim every i, rock in old rocks { identical(result[i].radius, rock.radius) }
   claim every i, rock in old rocks { rock.place == :aloft or identical(result[i], rock) }
+  claim every i, rock in old rocks { rock.place != :aloft or result[i].is_placed_by_its_height() }
 
   Survey { pulls, neighbors } = take survey(rocks)
   accelerate(edit rocks, pulls, step_time)
-  for _ in 0..ticks_per_step {
+  for tick in 0..ticks_per_step {
+    invariant rocks.size == old rocks.size
+    invariant every i, rock in old rocks {
+      rock.place != :aloft
+        or (tick == 0 and rocks[i].place == :aloft)
+        or rocks[i].is_placed_by_its_height()
+    }
+
     accelerate(edit rocks, pushes(rocks, neighbors), tick_time)
     for edit rock in rocks { rock.fly() }
   }
 
   rocks
+}
+
+// The clouds are 1 from the planet's center, and 400,000 km above them is 9.
+spec fn Rock.is_placed_by_its_height(self) -> Bool {
+  (@place == :fallen) == (@position.length() < 1.0)
+    and (@place == :escaped) == (@position.length() > 9.0)
 }
 
 // How each rock is accelerated by the others' gravity, and which pairs are close enough to collide.
@@ -74,16 +89,37 @@ data Survey { pulls: List<Vector>, neighbors: List<(Int, Int)> }
 fn survey(rocks: [Rock]) -> Survey {
   claim result.pulls.size == rocks.size
 
+  // Every rock is pulled by all the others, by one law, wherever in the sky they are.
+  claim every i in 0..rocks.size {
+    identical(result.pulls[i], pull_of_first(rocks.size, rocks, i))
+  }
+
   xs = rocks.map(rock => rock.position.x)
   ys = rocks.map(rock => rock.position.y)
   masses = rocks.map(rock => if rock.place == :aloft { rock.mass() } else { 0.0 })
   var pulls_x = List.filled(rocks.size, 0.0), pulls_y = List.filled(rocks.size, 0.0)
   var neighbors = List<(Int, Int)>()
   for a in 0..rocks.size {
+    invariant every i in 0..rocks.size {
+      identical(Vector { x: pulls_x[i], y: pulls_y[i] }, pull_of_first(surveyed(i, a, 0), rocks, i))
+    }
+
     (x, y, mass) = (xs[a], ys[a], masses[a])
+    prove if mass == 0.0 {
+      every count in 0..=a { identical(pull_of_first(count, rocks, a), Vector {}) }
+    }
+
     if mass == 0.0 { continue }
     var pull_x = 0.0, pull_y = 0.0
     for b in 0..a {
+      invariant identical(Vector { x: pull_x, y: pull_y }, pull_of_first(b, rocks, a))
+      invariant every i in 0..rocks.size {
+        identical(
+          Vector { x: pulls_x[i], y: pulls_y[i] },
+          pull_of_first(surveyed(i, a, b), rocks, i),
+        )
+      }
+
       (dx, dy) = (xs[b] - x, ys[b] - y)
       squared = dx * dx + dy * dy
       if squared < nearby * nearby and masses[b] > 0.0 { neighbors.push((a, b)) }
@@ -103,6 +139,38 @@ fn survey(rocks: [Rock]) -> Survey {
     pulls: List.filled_by(rocks.size, i => Vector { x: pulls_x[i], y: pulls_y[i] }),
     neighbors,
   }
+}
+
+// How many rocks' pulls the lists hold for rock `i`, when `survey` comes to the pair `a` and `b`.
+spec fn surveyed(i: Int, a: Int, b: Int) -> Int {
+  if i < b { a + 1 } else if i < a { a } else { 0 }
+}
+
+// How the first `count` rocks accelerate rock `pulled`. Each pair's attraction is worked out from
+// its later rock, as in `survey`, so that the two round alike.
+spec fn pull_of_first(count: Int, rocks: [Rock], pulled: Int) -> Vector {
+  require 0 <= count <= rocks.size and 0 <= pulled < rocks.size
+
+  if count == 0 { return Vector {} }
+  other = count - 1
+  so_far = pull_of_first(other, rocks, pulled)
+  if other == pulled or pulling_mass(rocks[max(other, pulled)]) == 0.0 { return so_far }
+  if other < pulled {
+    return so_far + attraction(rocks[pulled], rocks[other]) * pulling_mass(rocks[other])
+  }
+
+  so_far - attraction(rocks[other], rocks[pulled]) * pulling_mass(rocks[other])
+}
+
+spec fn pulling_mass(rock: Rock) -> F64 {
+  if rock.place == :aloft { rock.mass() } else { 0.0 }
+}
+
+// The inverse square law, blurred. It depends only on where one rock is from the other.
+spec fn attraction(rock: Rock, toward: Rock) -> Vector {
+  between = toward.position - rock.position
+  blurred = between.dot(between) + blur * blur
+  between * (1.0 / (blurred * blurred.sqrt()))
 }
 
 // How each rock is accelerated by those that it touches.
@@ -131,6 +199,13 @@ fn rebound(first: Rock, second: Rock) -> Vector? {
 }
 
 fn accelerate(edit rocks: List<Rock>, accelerations: [Vector], time: F64) {
+  claim rocks.size == old rocks.size
+  claim every i, rock in old rocks {
+    identical(rocks[i], Rock { ..rock, velocity: rocks[i].velocity })
+  }
+
+  claim every i, rock in old rocks { rock.place == :aloft or identical(rocks[i], rock) }
+
   for i in 0..rocks.size {
     if rocks[i].place == :aloft { rocks[i].velocity += accelerations[i] * time }
   }
@@ -138,6 +213,8 @@ fn accelerate(edit rocks: List<Rock>, accelerations: [Vector], time: F64) {
 
 // Moves the rock on by one tick, under the planet's pull.
 fn Rock.fly(edit self) {
+  claim if old @place == :aloft { @is_placed_by_its_height() } else { identical(self, old self) }
+
   if @place != :aloft { return }
   @velocity += planet_pull(@position, @velocity) * tick_time
   @position += @velocity * tick_time
