@@ -20,6 +20,8 @@ pub type Flight {
   claim @rocks.size == rock_count and @logbook.tracks.size == rock_count
   claim every i, rock in @rocks { rock.material == @launch.moon.material_at(i) }
   claim 0 <= @steps <= last_step
+  // The rocks are where the physics alone has taken them since the launch, whatever else is done.
+  claim identical(rocks_after(@steps, @launch), some(@rocks))
   // On the hour, and so at the end, the logbook has just the rocks that are gone as gone.
   claim if @steps % steps_per_hour == 0 {
     every i, rock in @rocks {
@@ -28,17 +30,37 @@ pub type Flight {
     }
   }
 
+// It's none only if the physics panics on the way.
+spec fn rocks_after(steps: Int, launch: Launch) -> List<Rock>? {
+  if steps <= 0 { return launched(launch) }
+  stepped(try rocks_after(steps - 1, launch))
+}
+
+fn launched(launch: Launch) -> List<Rock>? { launch.rocks() }
+fn stepped(rocks: List<Rock>) -> List<Rock>? { physics.after_step(rocks) }
+
 pub fn Flight.new(launch: Launch) -> Flight {
+  claim result.launch == launch and result.steps == 0
+  claim every i, track in result.logbook.tracks {
+    every sighting in track { sighting == clumps.look(result.rocks)[i] }
+  }
+
   rocks = launch.rocks()
   Flight { launch, logbook: Logbook(clumps.look(rocks)), rocks, steps: 0 }
 }
 
 pub fn Flight.hour(self) -> Int { @steps / steps_per_hour }
-pub fn Flight.is_over(self) -> Bool { @steps == last_step }
+
+pub fn Flight.is_over(self) -> Bool {
+  claim result == (@hour() == 168)
+
+  @steps == last_step
+}
 
 pub fn Flight.step(edit self) {
   // Only the forces move the rocks. The launch, the time and the logbook have no say.
   claim old @is_over() or identical(@rocks, physics.after_step(old @rocks))
+  claim @launch == old @launch
   claim if old @is_over() { identical(self, old self) } else { @steps == old @steps + 1 }
 
   // The logbook gets one look at the real rocks each hour, and nothing in between.
@@ -89,6 +111,8 @@ pub fn Flight.census(self) -> Census {
 }
 
 pub fn Flight.finished(launch: Launch) -> Flight {
+  claim result.launch == launch and result.is_over()
+
   var flight = Flight(launch)
   while not flight.is_over() { flight.step() }
 

@@ -75,6 +75,13 @@ pub fn Launch.rocks(self) -> List<Rock> {
     rock.material == @moon.material_at(i) and rock.place == :aloft
   }
 
+  // The moon starts whole, and moves and turns as one solid body, with no shove to break it.
+  claim every i, pebble in pebbles {
+    identical(result[i].radius, pebble.radius)
+      and identical(result[i].position, start + pebble.offset)
+      and identical(result[i].velocity, @velocity() + pebble.offset.perpendicular() * @spin_rate())
+  }
+
   (velocity, spin_rate) = (@velocity(), @spin_rate())
   List.filled_by(pebbles.size, i => Rock {
     material: @moon.material_at(i),
