@@ -2,7 +2,9 @@ import icons { Icon }
 import site
 import widgets/toasts
 import widgets/tooltips
+import ./game
 import ./links
+import ./progress
 import ./views/desk { Desk }
 import ./views/gallery
 import ./views/help
@@ -11,6 +13,9 @@ import ./views/stage { Stage }
 
 // The forces run several times faster as Wasm.
 const config = site.Config { base: "./", wasm: ["site/src/rules/physics"] }
+
+// Nothing but the end of a flight marks an order as filled.
+claim never uses progress.mark_filled except [game.finish]
 
 task open_link { links.follow() }
 

@@ -37,6 +37,10 @@ pub var last_tries = Map<Order, Census>()
 // The part of a step that's due but not yet taken. Drawing it keeps slow motion smooth.
 pub var step_due = 0.0
 
+// What's flown and judged is the launch that the page shows, and only a whole week is judged.
+tested claim if @phase != :aiming { @flight?.launch == @launch }
+tested claim if @phase == :finished { @flight is some(flown) and flown.is_over() }
+
 // Changing to another order calls off any flight, so none is judged by an order it wasn't sent for.
 pub fn choose(chosen: Order) {
   if chosen == @order { return }
@@ -119,5 +123,5 @@ fn finish() {
   @portrait = taken
   album.keep(taken)
   @last_tries[@order] = @census
-  if @is_filled { progress.mark_filled(@order) }
+  if taken.order.is_filled_by(taken.census()) { progress.mark_filled(taken) }
 }

@@ -85,3 +85,21 @@ test "a portrait shows its own planet, and its moonlet clear of it" {
   middle = List.filled_by(15, i => tab.color_at(css("#portrait"), spot.x + F64(i - 7), spot.y))
   expect middle.count(it => it.b > it.r + 20 and it.r > it.g > 50) >= 10
 }
+
+test "using a portrait's launch in mid-flight calls the flight off, and fills nothing" {
+  set_time_limit(2m)
+  tab = open_page(address: "/?order=first_ring&launch=lychee_100_90_-8")
+  send_and_skip(tab)
+  tab.click(role(:tab, "Free play"))
+
+  // This would fill A First Ring, if it were judged by the portrait's order.
+  plan(tab, "Pearl", 25, 70, 0)
+  tab.click("Send the moon")
+  tab.click("Album")
+  tab.click(css(".album b"))
+  tab.click("Use this launch")
+  tab.press("e")
+  wait(3s)
+  expect tab.texts(css("h2")) == ["A First Ring"] and tab.is_checked("Lychee")
+  expect tab.count(css(".stamp.filled")) == 0
+}

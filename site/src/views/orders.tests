@@ -1,4 +1,4 @@
-import test_tabs { css, role, wait }
+import test_tabs { becomes_true, css, role, wait }
 import ../helpers { open_page, plan, send_and_skip }
 import ../rules/flight { Flight }
 
@@ -60,6 +60,7 @@ test "changing the order in mid-flight calls the flight off, and fills nothing" 
 
   tab.click("Skip to the end")
   wait(1s)
+  expect tab.is_visible(role(:timer)) and tab.count(role(:img, "Met")) == 1
   tab.click(role(:tab, "Free play"))
   wait(3s)
   expect tab.is_visible("Send the moon") and tab.count(css(".stamp.filled")) == 0
@@ -127,5 +128,42 @@ test "each order's card lists just what README.md says that it asks for" {
   for (title, wishes) in cards {
     tab.click(role(:tab, title))
     expect tab.texts(css(".wanted")) == wishes
+  }
+}
+
+test "a filled order stays filled after a miss, and with its portrait deleted" {
+  set_time_limit(3m)
+  tab = open_page(address: "/?order=first_ring&launch={Order.first_ring.example().code()}")
+  send_and_skip(tab)
+  tab.click("See the portrait")
+  tab.click("Delete")
+  tab.click("Try again")
+  plan(tab, "Lychee", 100, 90, -8)
+  send_and_skip(tab)
+  expect tab.texts(css(".outcome")) == ["Not yet: 0 of 1 met"]
+
+  wait(1s)
+  tab.reload()
+  expect tab.is_visible(role(:tab, "A First Ring, filled"))
+  tab.click("Album")
+  expect tab.texts(css(".album li small")) == ["A First Ring"]
+}
+
+test "two tabs that fill orders at the same time keep both, and both portraits" {
+  set_time_limit(3m)
+  tabs = [Order.first_ring, :beads].map(
+    order => open_page(address: "/?order={order.name}&launch={order.example().code()}")
+  )
+  for tab in tabs { tab.click("Send the moon") }
+  for tab in tabs { tab.press_in("Skip to the end", "enter") }
+  expect becomes_true(5s, () => tabs.all(tab => tab.texts(css(".outcome")) == ["Order filled"]))
+
+  wait(1s)
+  for tab in tabs {
+    tab.reload()
+    expect tab.count(css(".stamp.filled")) == 2
+    tab.click("Album")
+    expect tab.texts(css(".album li small")).sorted()
+      == ["A First Ring · filled", "A String of Beads · filled"]
   }
 }
