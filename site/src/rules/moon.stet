@@ -31,6 +31,8 @@ pub table Moon.material_at(self, index: Int) -> Material {
 }
 
 pub fn Moon.count_of(self, material: Material) -> Int {
+  claim result == range_list(0, rock_count).count(index => @material_at(index) == material)
+
   var count = 0
   for index in 0..rock_count {
     if @material_at(index) == material { count += 1 }
