@@ -62,7 +62,6 @@ export fn after_step(take rocks: List<Rock>) -> List<Rock> {
   Survey { pulls, neighbors } = take survey(rocks)
   accelerate(edit rocks, pulls, step_time)
   for tick in 0..ticks_per_step {
-    invariant rocks.size == old rocks.size
     invariant every i, rock in old rocks {
       rock.place != :aloft
         or (tick == 0 and rocks[i].place == :aloft)
@@ -101,7 +100,10 @@ fn survey(rocks: [Rock]) -> Survey {
   var neighbors = List<(Int, Int)>()
   for a in 0..rocks.size {
     invariant every i in 0..rocks.size {
-      identical(Vector { x: pulls_x[i], y: pulls_y[i] }, pull_of_first(surveyed(i, a, 0), rocks, i))
+      identical(
+        Vector { x: pulls_x[i], y: pulls_y[i] },
+        if i < a { pull_of_first(a, rocks, i) } else { Vector {} },
+      )
     }
 
     (x, y, mass) = (xs[a], ys[a], masses[a])
@@ -113,12 +115,6 @@ fn survey(rocks: [Rock]) -> Survey {
     var pull_x = 0.0, pull_y = 0.0
     for b in 0..a {
       invariant identical(Vector { x: pull_x, y: pull_y }, pull_of_first(b, rocks, a))
-      invariant every i in 0..rocks.size {
-        identical(
-          Vector { x: pulls_x[i], y: pulls_y[i] },
-          pull_of_first(surveyed(i, a, b), rocks, i),
-        )
-      }
 
       (dx, dy) = (xs[b] - x, ys[b] - y)
       squared = dx * dx + dy * dy
@@ -139,11 +135,6 @@ fn survey(rocks: [Rock]) -> Survey {
     pulls: List.filled_by(rocks.size, i => Vector { x: pulls_x[i], y: pulls_y[i] }),
     neighbors,
   }
-}
-
-// How many rocks' pulls the lists hold for rock `i`, when `survey` comes to the pair `a` and `b`.
-spec fn surveyed(i: Int, a: Int, b: Int) -> Int {
-  if i < b { a + 1 } else if i < a { a } else { 0 }
 }
 
 // How the first `count` rocks accelerate rock `pulled`. Each pair's attraction is worked out from
