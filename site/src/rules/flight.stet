@@ -85,6 +85,7 @@ pub fn Flight.specks(self) -> List<Speck> {
     speck.material == @launch.moon.material_at(i) and speck.fate == @logbook.fate(i)
   }
 
+  claim every i, speck in result { identical(speck.position, @rocks[i].position) }
   claim if @is_over() {
     every i, speck in result {
       (speck.fate == :fallen) == (@rocks[i].place == :fallen)

@@ -153,8 +153,10 @@ spec fn pull_of_first(count: Int, rocks: [Rock], pulled: Int) -> Vector {
   so_far - attraction(rocks[other], rocks[pulled]) * pulling_mass(rocks[other])
 }
 
+// This doesn't call `Rock.mass`, or a mass that changed with a rock's position would go unnoticed.
 spec fn pulling_mass(rock: Rock) -> F64 {
-  if rock.place == :aloft { rock.mass() } else { 0.0 }
+  if rock.place != :aloft { return 0.0 }
+  mass_scale * rock.material.density * rock.radius * rock.radius
 }
 
 // The inverse square law, blurred. It depends only on where one rock is from the other.
