@@ -42,19 +42,28 @@ Each figure is the least that will do, unless it says otherwise.
 
 ### Proved
 
-These hold for every launch, in any call that doesn't panic. The claims are in site/src/rules.
+These hold for every launch, in any call that doesn't panic. The claims are in site/src/rules, apart from the last one.
 
-- **Every rock keeps its material.** A flight always has its moon's 360 rocks, each of the material that it started with. One that has fallen or escaped never changes again (flight.stet, physics.stet).
-- **Every rock is counted exactly once.** The census puts each rock under its own fate and material, and the ring, moonlets, fallen and escaped add up to the moon, material by material. At the end, just the rocks that the simulation has as fallen or escaped are counted that way (census.stet, flight.stet).
+- **Every rock keeps its material.** A flight always has its moon's 360 rocks, each of the material that it started with. One that has fallen or escaped never changes again (flight.stet, physics.stet). Each moon's layers are only tested.
+- **Every rock is counted exactly once.** The census puts each rock under its own fate and material, lists no empty moonlet, and adds up to the moon, material by material. At the end, just the rocks that the simulation has as fallen or escaped are counted that way (census.stet, flight.stet). After each step, a rock has fallen just when its center is below the clouds, and escaped just when it's over 400,000 km above them (physics.stet).
 - **Moonlets are rocks that stay together.** A rock that's aloft is in a moonlet just when at least 10 rocks, counting itself, were seen in its clump at each of the last 25 hourly looks. So a chance meeting of loose rocks never makes one, and none has fewer than 10 rocks. Two such rocks are in the same moonlet just when they're in the same clump now (logbook.stet, flight.stet). A clump is just the rocks that a chain of links joins (clumps.stet). Whether two rocks are near enough to be linked is only tested.
-- **Only the physics moves rocks.** Each step's rocks are the result of one function of the rocks before it, so the order, the clock and the counting have no say (flight.stet). That this function applies just the four forces, and applies them correctly, is only tested.
+- **Only the physics moves rocks.** The moon starts out moving and turning as one solid body (launch.stet). From then on, a flight's rocks are always those rocks after so many calls of one function, so the order, the clock and the counting have no say (flight.stet). That function works out the rocks' pull on each other as a plain sum, by the same law everywhere in the sky (physics.stet). That it applies this pull and the other three forces correctly, and nothing else, is only tested.
 - **An order is filled just when the census has what the table above asks for,** and never by a sky with no ring and at most one moonlet (order.stet). Each wish's figure is read correctly from the census, and a percentage is the exact share, rounded down (wish.stet, material.stet).
+- **The page only marks an order as filled if a portrait fills it** (progress.stet). That the portrait is of the flight just ended, and that the mark is made and kept, is only tested. Stet's proofs about pages are experimental.
+
+### Checked as it runs
+
+A portrait has to have its moon's 360 rocks, each of the right material. One that doesn't is refused when it's read from the album.
 
 ### Only tested
 
-- The forces: Kepler's period, bounces, gravity against a plain sum, and angular momentum over a whole violent flight. Far from the planet, each moon holds together for a day at its fastest spin. A close pass breaks a moon that a distant one leaves whole, and loose rocks gather again beyond the ring.
+- **A step is just the four forces.** forces.tests has a plain model of them, with its own numbers, and every rock has to end a step where the model has it. It's compared on four real flights (every step of the first 12 hours, and then about one an hour), on steps from the first day of generated launches, and on small heaps at every height from the clouds to the edge of the sky.
+- The physics only looks for collisions between rocks that begin a step within 4,000 km of each other, so it could be a step late for a pair that closes at over about 15 km/s. The model has no such shortcut, and no flight that's been tried has needed more.
+- What the forces do: Kepler's period, bounces, and angular momentum over a whole violent flight. Far from the planet, each moon holds together for a day at its fastest spin. A close pass breaks a moon that a distant one leaves whole, and loose rocks gather again beyond the ring.
+- Every hourly look of two real flights finds the same clumps as a plain flood fill.
 - A launch is aimed at the height, speed and spin that were chosen, and each order is filled by its hint's launch.
-- The page gives the same counts as the rules, however a flight is paused or paced. Page tests also read back the wishes, the captions, the album, links, dragging, keys and a phone's layout, and sample the pixels of the moon, the ring and a portrait.
+- The page gives the same counts as the rules, however a flight is paused or paced. Throughout every page test, the flight is of the launch that's shown, and only a whole week is judged. A filled order outlasts a later miss, its portrait's deletion, and another tab that finishes at the same time.
+- Page tests also read back every order's wishes, the captions, the album, links, dragging, keys and a phone's layout, and sample the pixels of the moon, the ring and a portrait.
 
 The trails, the flashes and the labels on the canvas have only been looked at.
 
@@ -68,6 +77,6 @@ The trails, the flashes and the labels on the canvas have only been looked at.
 | game.stet, progress.stet, album.stet, links.stet | The state, and what's saved or shared. |
 | words.stet | Numbers and results as sentences. |
 
-Rubble is chaotic, so any change to the forces or to the heap changes how every launch turns out. The tests will say which orders then need a new example, and old links will give different flights.
+Rubble is chaotic, so any change to the forces or to the heap changes how every launch turns out. Old links will then give different flights. If forces.tests fails, the forces are no longer the four above, and a new example won't mend that. Change its model only for a change that you meant, and only then find new examples for the orders that the tests name. An order's terms are in `Order.wishes`, and are said again in its claim, in its card's test and in the table above, so change all four together.
 
 The page uses Stet's look, icons, tabs, dialogs, toasts, tooltips and shortcuts, extra/gestures, and extra/zoomable's buttons. It leaves extra/zoomable's frame, which magnifies a picture that has edges, because the sky is redrawn at each scale. It leaves extra/data_table, because the tally is a few bars with nothing to sort or filter.
