@@ -167,3 +167,15 @@ test "two tabs that fill orders at the same time keep both, and both portraits" 
       == ["A First Ring · filled", "A String of Beads · filled"]
   }
 }
+
+// A browser that's killed can lose the last minute of its local storage, but keeps its records.
+test "an order stays filled if the browser is killed just afterward" {
+  set_time_limit(2m)
+  tab = open_page(address: "/?order=beads&launch={Order.beads.example().code()}")
+  send_and_skip(tab)
+  wait(1s)
+  tab.store(:local, "progress", none, is_heard: false)
+  tab.reload()
+  expect becomes_true(1s, () => tab.count(css(".stamp.filled")) == 1)
+  expect tab.is_visible(role(:tab, "A String of Beads, filled"))
+}
