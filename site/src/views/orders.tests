@@ -1,4 +1,4 @@
-import test_tabs { becomes_true, css, role, wait }
+import test_tabs { BrowserTab, becomes_true, css, role, wait }
 import ../helpers { open_page, plan, send_and_skip }
 import ../rules/flight { Flight }
 
@@ -178,4 +178,46 @@ test "an order stays filled if the browser is killed just afterward" {
   tab.reload()
   expect becomes_true(1s, () => tab.count(css(".stamp.filled")) == 1)
   expect tab.is_visible(role(:tab, "A String of Beads, filled"))
+}
+
+fn earnings(tab: BrowserTab) -> (List<Text>, List<Text>) {
+  wait(500ms)
+  tab.click("Album")
+  portraits = tab.texts(css(".album li"))
+  tab.click("Close the album")
+  (tab.texts(css(".orders .sr-only")).filter(name => name.ends_with("filled")), portraits)
+}
+
+// Local storage has no lock and is written late, so a crash or another tab can put back any text
+// that it had before.
+test "nothing that the player has earned is lost if local storage goes back to an earlier state" {
+  set_time_limit(3m)
+  tab = open_page()
+  var states: List<Map<Text, Text?>> = []
+  for order in [Order.keepsake, :stranger] {
+    states.push(Map.of(tab.stored_keys(:local), key => (key, tab.stored(:local, key))))
+    tab.visit("/?order={order.name}&launch={order.example().code()}")
+    send_and_skip(tab)
+  }
+
+  // With its portrait gone, only its mark can say that the second order was filled.
+  tab.click("See the portrait")
+  tab.click("Delete")
+  earned = earnings(tab)
+  expect earned.0.size == 2 and earned.1.size == 1
+
+  for state in states.reversed() {
+    for key in tab.stored_keys(:local) { tab.store(:local, key, state.get(key) else none) }
+
+    expect earnings(tab) == earned
+    tab.reload()
+    expect earnings(tab) == earned
+  }
+}
+
+test "orders that an earlier version marked are still filled" {
+  tab = open_page()
+  tab.store(:local, "progress", `{"filled":["meteors"]}`)
+  tab.reload()
+  expect tab.is_visible(role(:tab, "Shooting Stars, filled"))
 }
