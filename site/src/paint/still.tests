@@ -1,4 +1,7 @@
+import ../rules/flight { Flight }
+import ../rules/launch { Launch }
 import ../rules/logbook { Fate }
+import ./camera { Lens }
 
 fn speck_at(x: F64, y: F64, material: Material, fate: Fate) -> Speck {
   Speck { material, fate, position: Vector { x, y } }
@@ -33,4 +36,36 @@ test "a portrait waits for a moonlet to come out from behind the planet" {
   result = Still.of([speck_at(0.0, 2.6, :ice, :moonlet(0)), speck_at(0.0, 2.7, :ice, :moonlet(0))])
   moonlet = result.bodies[0]
   expect moonlet.center.turned(moonlet.angle_after(result.best_time())).x.abs() > 2.0
+}
+
+data Disk { center: Vector, radius: F64 }
+
+// No moonlet is behind the planet or touches another, where a portrait draws them.
+fn is_every_moonlet_in_sight(result: Still) -> Bool {
+  lens = Lens(result.camera(), Vector { x: 900.0, y: 600.0 })
+  var disks = List<Disk>()
+  for body in result.bodies {
+    if not body.is_moonlet() { continue }
+    place = body.center.turned(body.angle_after(result.best_time()))
+    reach = body.members.map(member => member.offset.length()).max() else 0.0
+    disk = Disk { center: lens.pixel(place), radius: reach * 1.35 * lens.scale }
+    if place.y > 0.0 and disk.meets(Disk { center: lens.planet, radius: lens.scale }) {
+      return false
+    }
+
+    if disks.any(other => disk.meets(other)) { return false }
+    disks.push(disk)
+  }
+
+  true
+}
+
+fn Disk.meets(self, other: Disk) -> Bool {
+  (@center - other.center).length() < @radius + other.radius
+}
+
+test "a portrait of two moonlets doesn't draw one on top of the other" {
+  flight = Flight.finished(Launch { moon: :gobstopper, height: 17, speed: 83, spin: -5 })
+  expect flight.census().moonlets.size == 2
+  expect is_every_moonlet_in_sight(Still.of(flight.specks()))
 }
