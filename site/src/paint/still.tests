@@ -69,3 +69,26 @@ test "a portrait of two moonlets doesn't draw one on top of the other" {
   expect flight.census().moonlets.size == 2
   expect is_every_moonlet_in_sight(Still.of(flight.specks()))
 }
+
+// Each number is a share of its range, in 255ths.
+data Lump { height: u8, bearing: u8, size: u8 }
+
+test "moonlets that are well apart in the sky are all in sight in its portrait" (
+  skies: List<(Lump, Lump, Lump, Lump, Lump, Lump)>,
+) {
+  for (a, b, c, d, e, f) in skies {
+    var centers = List<Vector>(), sky = List<Speck>()
+    for lump in [a, b, c, d, e, f] {
+      center = Vector { x: 2.2 + F64(lump.height) / 85.0 }.turned(F64(lump.bearing))
+      if centers.any(other => (other - center).length() < 1.0) { continue }
+      radius = 0.05 + F64(lump.size) / 2550.0
+      for side in [-radius, radius] {
+        sky.push(speck_at(center.x + side, center.y, :ice, :moonlet(centers.size)))
+      }
+
+      centers.push(center)
+    }
+
+    expect is_every_moonlet_in_sight(Still.of(sky))
+  }
+}
