@@ -58,9 +58,9 @@ fn paint_shadow(pen: Pen) {
   pen.fill_rect(0, -1, 1, 2)
 }
 
-// Moonlets aren't flattened, so that they stay round, and they're enlarged to show their layers.
+// Moonlets aren't flattened, so that they stay round.
 fn paint_bodies(pen: Pen, lens: Lens, result: Still, half: Half, exposure: F64, time: F64) {
-  scale = lens.scale * (1.0 + 0.35 * exposure)
+  scale = lens.scale * (1.0 + (still.enlargement - 1.0) * exposure)
   var loose = List<Grain>(), heaped = List<Grain>()
   for body in result.bodies {
     angle = body.angle_after(time)

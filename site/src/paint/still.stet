@@ -9,6 +9,9 @@ import ./color { Color }
 
 pub const band_width = 0.02
 
+// Moonlets are drawn this much larger than life, to show their layers.
+pub const enlargement = 1.35
+
 // The ring at one distance from the planet. Band number n is at n times `band_width`.
 pub data Band { color: Color, opacity: F64 }
 
@@ -88,10 +91,36 @@ pub fn Still.camera(self) -> Camera {
   Camera { extent: Vector { x: reach + 0.55, y: reach * 0.45 + 0.9 }, tilt: 1.0 }
 }
 
-// A moment at which the planet hides as little of the moonlets as it can.
+// A moment at which the moonlets are clear of the planet and of each other, as far as they can be.
 pub fn Still.best_time(self) -> F64 {
   moonlets = @bodies.filter(body => body.is_moonlet())
-  List.filled_by(60, time => F64(time)).max_by(time => clearance(moonlets, time)) else 0.0
+  soon = clearest_time(moonlets, 60)
+
+  // Moonlets in nearly the same orbit take many turns to part.
+  if overlaps(moonlets, soon) == 0 { soon } else { clearest_time(moonlets, 600) }
+}
+
+fn clearest_time(moonlets: [Body], span: Size) -> F64 {
+  times = List.filled_by(span, time => F64(time))
+  times.max_by(time => (-overlaps(moonlets, time), clearance(moonlets, time))) else 0.0
+}
+
+// Room round a moonlet's outermost centers, for the rocks themselves and a little sky.
+const gap = 0.04
+
+// How many times a moonlet is behind the planet or touches another, when the orbits are tilted.
+fn overlaps(moonlets: [Body], time: F64) -> Int {
+  var count = 0, disks = List<(Vector, F64)>()
+  for body in moonlets {
+    place = body.center.turned(body.angle_after(time))
+    center = Vector { x: place.x, y: place.y * camera.full_flattening }
+    radius = enlargement * (body.members.map(member => member.offset.length()).max() else 0.0) + gap
+    if center.y > 0.0 and center.length() < 1.0 + radius { count += 1 }
+    count += disks.count(((other, its_radius)) => (other - center).length() < radius + its_radius)
+    disks.push((center, radius))
+  }
+
+  count
 }
 
 // How far the nearest moonlet is to the side of the planet's center, up to a distance that's ample.

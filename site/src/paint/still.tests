@@ -73,22 +73,35 @@ test "a portrait of two moonlets doesn't draw one on top of the other" {
 // Each number is a share of its range, in 255ths.
 data Lump { height: u8, bearing: u8, size: u8 }
 
+// A moonlet for each lump that's at least a planet's radius from the earlier ones.
+fn sky_of(lumps: [Lump]) -> Still {
+  var centers = List<Vector>(), sky = List<Speck>()
+  for lump in lumps {
+    center = Vector { x: 2.2 + F64(lump.height) / 85.0 }.turned(F64(lump.bearing))
+    if centers.any(other => (other - center).length() < 1.0) { continue }
+    radius = 0.05 + F64(lump.size) / 2550.0
+    for side in [-radius, radius] {
+      sky.push(speck_at(center.x + side, center.y, :ice, :moonlet(centers.size)))
+    }
+
+    centers.push(center)
+  }
+
+  Still.of(sky)
+}
+
 test "moonlets that are well apart in the sky are all in sight in its portrait" (
   skies: List<(Lump, Lump, Lump, Lump, Lump, Lump)>,
 ) {
-  for (a, b, c, d, e, f) in skies {
-    var centers = List<Vector>(), sky = List<Speck>()
-    for lump in [a, b, c, d, e, f] {
-      center = Vector { x: 2.2 + F64(lump.height) / 85.0 }.turned(F64(lump.bearing))
-      if centers.any(other => (other - center).length() < 1.0) { continue }
-      radius = 0.05 + F64(lump.size) / 2550.0
-      for side in [-radius, radius] {
-        sky.push(speck_at(center.x + side, center.y, :ice, :moonlet(centers.size)))
-      }
+  for (a, b, c, d, e, f) in skies { expect is_every_moonlet_in_sight(sky_of([a, b, c, d, e, f])) }
+}
 
-      centers.push(center)
-    }
-
-    expect is_every_moonlet_in_sight(Still.of(sky))
-  }
+test "a portrait waits for moonlets in nearly the same orbit to part" {
+  expect is_every_moonlet_in_sight(sky_of([
+    Lump { height: 0, bearing: 0, size: 0 },
+    Lump { height: 25, bearing: 144, size: 63 },
+    Lump { height: 152, bearing: 104, size: 177 },
+    Lump { height: 88, bearing: 160, size: 166 },
+    Lump { height: 96, bearing: 242, size: 191 },
+  ]))
 }
