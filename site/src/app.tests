@@ -1,5 +1,5 @@
 import test_tabs { becomes_true, css, role, wait }
-import ./helpers { open_page, plan, send_and_skip, skip, tally }
+import ./helpers { open_page, plan, send_and_skip, skip, tab_to, tally }
 import ./rules/flight { Flight }
 import ./rules/launch { Launch }
 
@@ -75,6 +75,15 @@ test "the page fits a phone, with the sky and the main button both in view" {
 
   tab.click("Send the moon")
   expect not tab.overflows_horizontally(css("html"))
+}
+
+test "the keyboard can find out what a moonlet is made of" {
+  set_time_limit(2m)
+  tab = open_page()
+  tab.click("Send the moon")
+  tab.click("Pause")
+  expect tab_to(tab, role(:img, "270 ice, 90 clay"))
+  expect becomes_true(1s, () => tab.texts(role(:tooltip)) == ["270 ice, 90 clay"])
 }
 
 test "clicking at random never breaks the page" {

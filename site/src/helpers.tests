@@ -31,3 +31,13 @@ pub fn tally(tab: BrowserTab) -> List<Text> {
   names = tab.texts(css(".tally .name"))
   List.filled_by(names.size, i => "{names[i]} {counts[i]}")
 }
+
+// Presses Tab until the target has the focus, and returns false if it never does.
+pub fn tab_to(tab: BrowserTab, target: Str) -> Bool {
+  for _ in 0..30 {
+    if tab.is_focused(target) { return true }
+    tab.press("tab")
+  }
+
+  false
+}

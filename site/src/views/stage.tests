@@ -1,5 +1,5 @@
 import test_tabs { BrowserTab, TestColor, css, open_blank_tab, role, wait }
-import ../helpers { open_page, plan, send_and_skip }
+import ../helpers { open_page, plan, send_and_skip, tab_to }
 import ../rules/flight { Flight }
 import ../rules/launch { Launch, start }
 import ../rules/order { Order }
@@ -129,4 +129,21 @@ test "the buttons zoom out, and hand the camera back" {
   tab.click(css(".zoom button:last-child"))
   wait(3s)
   expect color_of(tab, view, clouds).r > 120
+}
+
+test "the arrow keys move the sky in flight" {
+  set_time_limit(2m)
+  tab = open_page()
+  tab.click("Send the moon")
+  tab.click("Pause")
+  wait(3s)
+  view = camera.following(Flight(Launch { moon: :pearl, height: 60, speed: 80, spin: 0 }).rocks, 0)
+  beside = Vector { x: -0.3, y: 1.45 }
+  expect color_of(tab, view, beside).r < 60
+
+  expect tab_to(tab, canvas)
+  tab.press("down")
+  tab.press("down")
+  wait(200ms)
+  expect color_of(tab, view, beside).r > 120
 }
