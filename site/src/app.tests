@@ -1,4 +1,4 @@
-import test_tabs { becomes_true, css, role, wait }
+import test_tabs { BrowserTab, becomes_true, css, role, wait }
 import ./helpers { open_page, plan, send_and_skip, skip, tab_to, tally }
 import ./rules/flight { Flight }
 import ./rules/launch { Launch }
@@ -84,6 +84,32 @@ test "the keyboard can find out what a moonlet is made of" {
   tab.click("Pause")
   expect tab_to(tab, role(:img, "270 ice, 90 clay"))
   expect becomes_true(1s, () => tab.texts(role(:tooltip)) == ["270 ice, 90 clay"])
+}
+
+// An order's stamp is left out, since its card gives the same title.
+const for_the_pointer = ":is(button:not([role=tab]), [data-tip]:not(.stamp), .grab)"
+
+// How many of those Tab stops at, on its way from the first control to the last.
+fn stops(tab: BrowserTab) -> Int {
+  var found = 0
+  tab.focus(css("[role=tab][aria-selected=true]"))
+  while not tab.is_focused(css("#main-move")) {
+    tab.press("tab")
+    found += tab.count(css("{for_the_pointer}:focus"))
+  }
+
+  found
+}
+
+test "Tab reaches all that the pointer can press, drag or get a tip from, in every phase" {
+  set_time_limit(3m)
+  tab = open_page()
+  expect stops(tab) == tab.count(css(for_the_pointer))
+  tab.click("Send the moon")
+  tab.click("Pause")
+  expect stops(tab) == tab.count(css(for_the_pointer))
+  skip(tab)
+  expect stops(tab) == tab.count(css(for_the_pointer))
 }
 
 test "clicking at random never breaks the page" {
