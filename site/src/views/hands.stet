@@ -1,5 +1,5 @@
-// What the pointer does in the sky. It drags the plan's two knobs while aiming, and otherwise it
-// pans and zooms.
+// What the pointer and the keys do in the sky. The pointer drags the plan's two knobs while aiming,
+// and otherwise both pan and zoom.
 import extra/gestures { Motion }
 import ../game
 import ../paint/camera { Camera, Lens }
@@ -69,6 +69,13 @@ pub fn turn_wheel(event: PointerEvent, eye: Camera) {
   if game.phase == :aiming { return }
   event.prevent_default()
   steer(gestures.wheel(event, always_zooms: true), eye, size(event))
+}
+
+pub fn press_key(event: KeyEvent, eye: Camera, canvas: Vector) {
+  if game.phase == :aiming { return }
+  motion = gestures.key(event, canvas.x, canvas.y) else return
+  event.prevent_default()
+  if motion.scale == 1.0 { steer(motion, eye, canvas) } else { zoom(motion.scale, eye) }
 }
 
 // A factor of 0 hands the camera back to the page.

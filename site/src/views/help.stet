@@ -60,6 +60,9 @@ pub view Help() {
         "The same launch always gives the same result, but rubble is chaotic. If you've only just missed, a small nudge may be all that it takes."
       </p>
       <shortcuts.Sheet class="wide-only" commands={commands}/>
+      <p class="wide-only">
+        "Once the moon is sent, Tab to the sky to move it with the arrows, +, - and 0."
+      </p>
       <footer><button class="primary" on.click={@is_open = false}>"Got it"</button></footer>
     </dialog.Dialog>
   }

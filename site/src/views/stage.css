@@ -1,5 +1,6 @@
 .stage { grid-area: stage; position: relative; background: var(--space); overflow: hidden }
 canvas { position: absolute; inset: 0; width: 100%; height: 100%; touch-action: none }
+canvas:focus-visible { outline: 2px solid var(--gold); outline-offset: -2px }
 .grab { cursor: grab }
 .grab:active { cursor: grabbing }
 .zoom { position: absolute; right: 0.25rem; bottom: 3.5rem }

@@ -10,6 +10,7 @@ import ../paint/sky
 import ../paint/still { Still }
 import ../paint/stream { Flashes }
 import ../rules/physics
+import ../rules/vector { Vector }
 import ../words
 import ./hands
 import ./playback { Playback }
@@ -86,11 +87,13 @@ pub view Stage() {
       class.grab={hands.can_grab}
       role="img"
       aria-label={description()}
+      tabindex={if game.phase == :aiming { none } else { some(0) }}
       on.mount={await animate(element)}
       on.pointerdown={hands.press(event, @eye, @planned)}
       on.pointermove={hands.move(event, @eye, @planned)}
       on.pointerup={hands.lift(event)}
       on.pointercancel={hands.cancel(event)}
+      on.keydown={hands.press_key(event, @eye, sky_size())}
       on.wheel={hands.turn_wheel(event, @eye)}
     ></canvas>
     <Verdict/>
@@ -109,6 +112,11 @@ pub view Stage() {
     }
     if game.phase == :flying { <Playback/> }
   </section>
+}
+
+fn sky_size() -> Vector {
+  canvas = document.element("canvas#sky")
+  Vector { x: F64(canvas.client_width), y: F64(canvas.client_height) }
 }
 
 fn description() -> Text {

@@ -131,7 +131,7 @@ test "the buttons zoom out, and hand the camera back" {
   expect color_of(tab, view, clouds).r > 120
 }
 
-test "the arrow keys move the sky in flight" {
+test "the keys move the sky in flight, zoom it, and hand the camera back" {
   set_time_limit(2m)
   tab = open_page()
   tab.click("Send the moon")
@@ -146,4 +146,13 @@ test "the arrow keys move the sky in flight" {
   tab.press("down")
   wait(200ms)
   expect color_of(tab, view, beside).r > 120
+
+  tab.press("0")
+  wait(3s)
+  clouds = Vector { x: -0.3 }
+  expect color_of(tab, view, beside).r < 60 and color_of(tab, view, clouds).r > 120
+
+  tab.press("-")
+  wait(200ms)
+  expect color_of(tab, view, clouds).r < 60
 }

@@ -5,6 +5,7 @@ li.none { color: var(--faint) }
 b { font-weight: 600; font-variant-numeric: tabular-nums; text-align: right }
 
 .bar { display: flex; height: 0.6rem; overflow: hidden; border-radius: 3px; background: var(--raised) }
+.bar:focus-visible { outline: 2px solid var(--gold); outline-offset: 2px }
 .fill-ice { background: var(--ice) }
 .fill-sulfur { background: var(--sulfur) }
 .fill-clay { background: var(--clay) }

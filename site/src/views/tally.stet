@@ -20,7 +20,7 @@ pub view Tally(census: Census) {
 view Share(label: Str, mix: Mix) {
   <li class.none={mix.total() == 0}>
     <span class="name">{label}</span>
-    <span class="bar" role="img" aria-label={words.mix(mix)} data-tip={words.mix(mix)}>
+    <span class="bar" role="img" tabindex="0" aria-label={words.mix(mix)} data-tip={words.mix(mix)}>
       for material in Material.all {
         <i
           class="fill-{material.name}"
