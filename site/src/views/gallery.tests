@@ -103,3 +103,12 @@ test "using a portrait's launch in mid-flight calls the flight off, and fills no
   expect tab.texts(css("h2")) == ["A First Ring"] and tab.is_checked("Lychee")
   expect tab.count(css(".stamp.filled")) == 0
 }
+
+test "an album whose only portrait can't be read doesn't say that there never was one" {
+  tab = open_page()
+  tab.store_file("portraits/beads-pearl_30_80_0", "\{".bytes)
+  tab.reload()
+  tab.click("Album")
+  wait(500ms)
+  expect tab.texts(css(".album p")) == ["1 portrait is saved, but this page can't read it."]
+}
