@@ -1,3 +1,4 @@
+import json
 import test_tabs { BrowserTab, becomes_true, css, role, wait }
 import ../helpers { open_page, plan, send_and_skip }
 import ../paint/camera { Lens }
@@ -111,4 +112,34 @@ test "an album whose only portrait can't be read doesn't say that there never wa
   tab.click("Album")
   wait(500ms)
   expect tab.texts(css(".album p")) == ["1 portrait is saved, but this page can't read it."]
+}
+
+test "every saved portrait is either shown or counted as unreadable, and stays saved" {
+  set_time_limit(2m)
+  launch = Launch { moon: :pearl, height: 30, speed: 80, spin: 0 }
+  good = json.encode(Portrait {
+    order: :beads,
+    launch,
+    specks: Flight(launch).specks(),
+    taken: Clock.now(),
+  })
+
+  damaged: List<Text> = [
+    "",
+    good.first_bytes(good.size / 2),
+    good.replace("clay", "iron"),
+    good.replace("beads", "a_later_order"),
+    good.replace("pearl", "a_later_moon"),
+  ]
+
+  tab = open_page()
+  tab.store_file("portraits/beads-pearl_30_80_0", good.bytes)
+  for i, text in damaged { tab.store_file("portraits/{i}", text.bytes) }
+
+  tab.reload()
+  tab.click("Album")
+  wait(500ms)
+  expect captions(tab) == ["One icy moonlet and no ring"]
+  expect tab.texts(css(".album p")) == ["5 portraits are saved, but this page can't read them."]
+  for i, text in damaged { expect tab.stored_file("portraits/{i}")?.text() == text }
 }
