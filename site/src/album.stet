@@ -8,6 +8,11 @@ live saved = storage.records<Portrait>("portraits")
 // The newest comes first.
 pub live portraits = @saved.all.values().sorted_by(portrait => -portrait.taken.ms())
 
+// These were damaged, or saved by another version of the page. They're left as they are.
+pub live unreadable_count = @saved.unreadable.size
+
+pub live is_loading = @saved.is_loading
+
 pub fn keep(portrait: Portrait) { @saved.set(portrait.name(), portrait) }
 
 pub action discard(portrait: Portrait) {

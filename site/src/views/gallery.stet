@@ -27,7 +27,13 @@ view Album() {
       <h2>"Album"</h2>
       <CloseButton label="Close the album" on.close={@is_album_open = false}/>
     </header>
-    if album.portraits.is_empty() {
+    if album.unreadable_count == 1 {
+      <p class="unreadable">"1 portrait is saved, but this page can't read it."</p>
+    } else if album.unreadable_count > 1 {
+      <p class="unreadable">
+        "{album.unreadable_count} portraits are saved, but this page can't read them."
+      </p>
+    } else if album.portraits.is_empty() and not album.is_loading {
       <p class="empty">"No portraits yet. Every moon that you send leaves one here."</p>
     }
     <ul tabindex="-1">
