@@ -26,3 +26,9 @@ test "a damaged link says so, and leaves the page usable" {
   expect tab.is_visible("That link is damaged, so its launch couldn't be set up.")
   expect tab.texts(css("h2")) == ["A First Ring"] and tab.value("Closest pass") == "60"
 }
+
+test "a link whose order is damaged says so, and still sets up its launch" {
+  tab = open_page(address: "/?order=bead&launch=pearl_25_70_0")
+  expect tab.is_visible("That link's order is damaged, so its launch is set up in free play.")
+  expect tab.texts(css("h2")) == ["Free Play"] and tab.value("Closest pass") == "25"
+}
