@@ -16,12 +16,22 @@ pub fn copy_link(portrait: Portrait) {
   }
 }
 
-// Sets up the launch in the page's address, if it has one.
+// Sets up the launch in the page's address, if it has one. With no order, it's for free play.
 pub fn follow() {
-  code = router.query("launch") else return
-  if Launch.from_code(code) is some(shared) {
-    game.set_up(Order.from_name(router.query("order") else "") else :free_play, shared)
-  } else {
+  (name, code) = (router.query("order"), router.query("launch"))
+  if name is none and code is none { return }
+  shared = Launch.from_code(code else "") else {
     toasts.show("That link is damaged, so its launch couldn't be set up.", kind: :warning)
+    return
   }
+
+  order = Order.from_name(name else Order.free_play.name)
+  if order is none {
+    toasts.show(
+      "That link's order is damaged, so its launch is set up in free play.",
+      kind: :warning,
+    )
+  }
+
+  game.set_up(order else :free_play, shared)
 }
