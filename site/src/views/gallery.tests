@@ -143,3 +143,29 @@ test "every saved portrait is either shown or counted as unreadable, and stays s
   expect tab.texts(css(".album p")) == ["5 portraits are saved, but this page can't read them."]
   for i, text in damaged { expect tab.stored_file("portraits/{i}")?.text() == text }
 }
+
+test "a long album only paints a thumbnail when it comes into view" {
+  set_time_limit(2m)
+  launch = Launch { moon: :pearl, height: 30, speed: 80, spin: 0 }
+  specks = Flight(launch).specks()
+  tab = open_page()
+  for height in 5..45 {
+    portrait = Portrait {
+      order: :beads,
+      launch: Launch { ..launch, height },
+      specks,
+      taken: Clock.now(),
+    }
+
+    tab.store_file("portraits/{portrait.name()}", json.encode(portrait).bytes)
+  }
+
+  tab.reload()
+  tab.click("Album")
+  (first, last) = (css(".album li:first-child canvas"), css(".album li:last-child canvas"))
+  expect becomes_true(2s, () => tab.color_at(first, 5.0, 5.0).a == 255)
+  expect tab.color_at(last, 5.0, 5.0).a == 0
+
+  tab.focus(css(".album li:last-child button"))
+  expect becomes_true(2s, () => tab.color_at(last, 5.0, 5.0).a == 255)
+}
