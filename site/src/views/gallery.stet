@@ -52,7 +52,7 @@ view Thumbnail(portrait: Portrait) {
       width="480"
       height="320"
       aria-hidden="true"
-      on.mount={plate.paint(element, portrait, false)}
+      on.mount={paint_when_seen(element, portrait)}
     ></canvas>
     <b>{words.caption(@census)}</b>
     <small>
@@ -60,6 +60,13 @@ view Thumbnail(portrait: Portrait) {
       if portrait.order.is_filled_by(@census) { <span class="filled">" · filled"</span> }
     </small>
   </button>
+}
+
+// Painting every thumbnail of a long album at once takes seconds, and megabytes for each.
+fn paint_when_seen(canvas: HTMLCanvasElement, portrait: Portrait) {
+  IntersectionObserver(entries => {
+    if entries.any(entry => entry.is_intersecting) { plate.paint(canvas, portrait, false) }
+  }).observe(canvas)
 }
 
 view Framed(portrait: Portrait) {
