@@ -13,6 +13,13 @@ It's written in Stet, whose pages are experimental. It has only been tried in Ch
     stet test --thorough --scripts    # runs the tests, which need Chromium
     stet release                      # writes the site to site/dist
 
+## Questions for the owner
+
+The brief says that moonlets are rocks that stay together over time, and leaves these two cases open. Either change would alter some old links' verdicts. The figures are from 3,607 launches.
+
+1. **Should two moonlets have to stay together before they're counted as one?** Now they're one as soon as they touch, which happened on the last day of 56 flights. Nearly always they've really merged, but in `bonbon_52_93_5` two that only brush at the last look are counted as one. Counting them apart for a day would mend that, but would list two moonlets where the player sees one body. It would change whether an order is filled for 12 of the launches, such as `bonbon_94_85_10` for A String of Beads.
+2. **Should a rock that's lying on a moonlet count as ring?** Now it does until it has been there for a day, and up to 16 did in one flight. So `gobstopper_48_80_11` fills A Bit of Everything with a ring of 201, of which 3 are on moonlets. Counting such rocks with their moonlet would change whether an order is filled for 12 of the launches, and would let a passing rock into a moonlet.
+
 ## The orders
 
 | Order | What it asks for |
@@ -35,8 +42,9 @@ Each figure is the least that will do, unless it says otherwise.
 - **A moonlet** is made of one or more groups, each of 10 or more rocks that have been in one clump at every hourly look for the last 24 hours. Two moonlets that meet are counted as one at once, since the player sees one body, so not all of a moonlet's rocks need have been together for a day. In `bonbon_87_77_12`, the moonlet of 27 is parts of 10 and 17 that were apart three hours before the end. The moon counts as having been whole before its launch. One that survives is a large moonlet, and a piece of 10 or more rocks that breaks off it is a moonlet at once.
 - **The ring** is every other rock that's still aloft, including a far straggler, and a loose one that has only just joined a moonlet.
 - **A rock has fallen** when its center goes below the clouds, and **escaped** when it's 400,000 km above them. Neither comes back.
-- **An order** is judged at the end of the week, and percentages are rounded down. Changing to another order calls off a flight. A filled order stays filled, even if its portrait is deleted.
-- **A portrait** is a long exposure. It spreads each ring rock's light round its orbit, enlarges the moonlets by about a third, and turns them along their orbits to get them clear of the planet. None of that changes a count.
+- **An order** is judged at the end of the week, and percentages are rounded down. Changing to another order calls off a flight. A filled order stays filled, even if its portrait is deleted or the browser crashes.
+- **A portrait** is a long exposure. It spreads each ring rock's light round its orbit, enlarges the moonlets by about a third, and turns them along their orbits to get them clear of the planet and of each other. None of that changes a count.
+- **A link** that's damaged says so. If only its order is damaged or missing, its launch is set up in free play.
 
 ## Its rules
 
@@ -49,20 +57,22 @@ These hold for every launch, in any call that doesn't panic. The claims are in s
 - **Moonlets are rocks that stay together.** A rock that's aloft is in a moonlet just when at least 10 rocks, counting itself, were seen in its clump at each of the last 25 hourly looks. So a chance meeting of loose rocks never makes one, and none has fewer than 10 rocks. Two such rocks are in the same moonlet just when they're in the same clump now (logbook.stet, flight.stet). A clump is just the rocks that a chain of links joins (clumps.stet). Whether two rocks are near enough to be linked is only tested.
 - **Only the physics moves rocks.** The moon starts out moving and turning as one solid body (launch.stet). From then on, a flight's rocks are always those rocks after so many calls of one function, so the order, the clock and the counting have no say (flight.stet). That function works out the rocks' pull on each other as a plain sum, by the same law everywhere in the sky (physics.stet). That it applies this pull and the other three forces correctly, and nothing else, is only tested.
 - **An order is filled just when the census has what the table above asks for,** and never by a sky with no ring and at most one moonlet (order.stet). Each wish's figure is read correctly from the census, and a percentage is the exact share, rounded down (wish.stet, material.stet).
-- **The page only marks an order as filled if a portrait fills it** (progress.stet). That the portrait is of the flight just ended, and that the mark is made and kept, is only tested. Stet's proofs about pages are experimental.
+- **The page only asks for a mark with a portrait that fills its own order** (progress.stet). That the portrait is of the flight just ended, and that the mark goes on that order and no other, and is kept, is only tested. Stet's proofs about pages are experimental.
 
 ### Checked as it runs
 
-A portrait has to have its moon's 360 rocks, each of the right material. One that doesn't is refused when it's read from the album.
+A portrait has to have its moon's 360 rocks, each of the right material. One that doesn't is refused when it's read from the album, which leaves it saved and says how many it can't read.
 
 ### Only tested
 
 - **A step is just the four forces.** forces.tests has a plain model of them, with its own numbers, and every rock has to end a step where the model has it. It's compared on four real flights (every step of the first 12 hours, and then about one an hour), on steps from the first day of generated launches, and on small heaps at every height from the clouds to the edge of the sky.
-- The physics only looks for collisions between rocks that begin a step within 4,000 km of each other, so it could be a step late for a pair that closes at over about 15 km/s. The model has no such shortcut, and no flight that's been tried has needed more.
+- The physics only looks for collisions between rocks that begin a step within 4,000 km of each other, so it could be a step late for a pair that closes at over about 15 km/s. The model has no such shortcut, and none of the 7,600 launches that were swept for such a pair had one.
 - What the forces do: Kepler's period, bounces, and angular momentum over a whole violent flight. Far from the planet, each moon holds together for a day at its fastest spin. A close pass breaks a moon that a distant one leaves whole, and loose rocks gather again beyond the ring.
 - Every hourly look of two real flights finds the same clumps as a plain flood fill.
 - A launch is aimed at the height, speed and spin that were chosen, and each order is filled by its hint's launch.
-- The page gives the same counts as the rules, however a flight is paused or paced. Throughout every page test, the flight is of the launch that's shown, and only a whole week is judged. A filled order outlasts a later miss, its portrait's deletion, and another tab that finishes at the same time.
+- The page gives the same counts as the rules, however a flight is paused or paced. Throughout every page test, the flight is of the launch that's shown, and only a whole week is judged. A filled order outlasts a later miss, its portrait's deletion, another tab that finishes at the same time, and the loss of local storage that a crash can cause.
+- In the portraits of generated skies, no moonlet is behind the planet or another moonlet.
+- Tab reaches every button, the sky and the tally's bars. A link says that it's damaged wherever it's cut or loses a character, unless what's left is another good link.
 - Page tests also read back every order's wishes, the captions, the album, links, dragging, keys and a phone's layout, and sample the pixels of the moon, the ring and a portrait.
 
 The trails, the flashes and the labels on the canvas have only been looked at.
