@@ -44,7 +44,7 @@ Each figure is the least that will do, unless it says otherwise.
 - **A rock has fallen** when its center goes below the clouds, and **escaped** when it's 400,000 km above them. Neither comes back.
 - **An order** is judged at the end of the week, and percentages are rounded down. Changing to another order calls off a flight. A filled order stays filled, even if its portrait is deleted or the browser crashes.
 - **A portrait** is a long exposure. It spreads each ring rock's light round its orbit, enlarges the moonlets by about a third, and turns them along their orbits to get them clear of the planet and of each other. None of that changes a count.
-- **A link** that's damaged says so. If only its order is damaged or missing, its launch is set up in free play.
+- **A link** that's damaged says so. If only its order is damaged, its launch is still set up, in free play. So is a launch that names no order.
 
 ## Its rules
 
@@ -66,13 +66,13 @@ A portrait has to have its moon's 360 rocks, each of the right material. One tha
 ### Only tested
 
 - **A step is just the four forces.** forces.tests has a plain model of them, with its own numbers, and every rock has to end a step where the model has it. It's compared on four real flights (every step of the first 12 hours, and then about one an hour), on steps from the first day of generated launches, and on small heaps at every height from the clouds to the edge of the sky.
-- The physics only looks for collisions between rocks that begin a step within 4,000 km of each other, so it could be a step late for a pair that closes at over about 15 km/s. The model has no such shortcut, and none of the 7,600 launches that were swept for such a pair had one.
+- The physics only looks for collisions between rocks that begin a step within 4,000 km of each other, so it could be a step late for a pair that closes at over about 15 km/s. The model has no such shortcut, and a sweep of the first two days of 7,600 launches found no such pair.
 - What the forces do: Kepler's period, bounces, and angular momentum over a whole violent flight. Far from the planet, each moon holds together for a day at its fastest spin. A close pass breaks a moon that a distant one leaves whole, and loose rocks gather again beyond the ring.
 - Every hourly look of two real flights finds the same clumps as a plain flood fill.
 - A launch is aimed at the height, speed and spin that were chosen, and each order is filled by its hint's launch.
 - The page gives the same counts as the rules, however a flight is paused or paced. Throughout every page test, the flight is of the launch that's shown, and only a whole week is judged. A filled order outlasts a later miss, its portrait's deletion, another tab that finishes at the same time, and the loss of local storage that a crash can cause.
 - In the portraits of generated skies, no moonlet is behind the planet or another moonlet.
-- Tab reaches every button, the sky and the tally's bars. A link says that it's damaged wherever it's cut or loses a character, unless what's left is another good link.
+- Tab reaches every button, the sky and the tally's bars. A link says that it's damaged if it's cut or loses a character anywhere after `order=`, unless what's left is another good link.
 - Page tests also read back every order's wishes, the captions, the album, links, dragging, keys and a phone's layout, and sample the pixels of the moon, the ring and a portrait.
 
 The trails, the flashes and the labels on the canvas have only been looked at.
