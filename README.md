@@ -2,7 +2,9 @@
 
 Send a loose rubble moon close past a planet, and let the tides pull it into the rings and moonlets that were ordered.
 
-Pick one of nine orders, or free play. Choose a moon, and set its closest pass, speed and spin with the sliders or by dragging the gold knobs. Then send it, and watch 360 rocks for a week, which takes about 35 seconds. You can pause, change the pace, pan, zoom or skip to the end. Each order has a hint, which can also set up a launch that fills it. Press `?` for the keys.
+Pick one of twelve orders, or free play. Choose a moon, and set its closest pass, speed and spin with the sliders or by dragging the gold knobs. Then send it, and watch 360 rocks for a week, which takes about 35 seconds. You can pause, change the pace, pan, zoom or skip to the end. Each order has a hint, which can also set up a launch that fills it. Press `?` for the keys.
+
+In free play and the last three orders, you can then add a second moon to the sky that the first one left.
 
 Every result gets a portrait, which goes in an album in your browser. You can save one as a picture, or copy a link that sets up the same flight for a friend.
 
@@ -13,12 +15,10 @@ It's written in Stet, whose pages are experimental. It has only been tried in Ch
     stet test --thorough --scripts    # runs the tests, which need Chromium
     stet release                      # writes the site to site/dist
 
-## Questions for the owner
+## Settled by the owner
 
-The brief says that moonlets are rocks that stay together over time, and leaves these two cases open. Either change would alter some old links' verdicts. The figures are from 3,607 launches.
-
-1. **Should two moonlets have to stay together before they're counted as one?** Now they're one as soon as they touch, which happened on the last day of 56 flights. Nearly always they've really merged, but in `bonbon_52_93_5` two that only brush at the last look are counted as one. Counting them apart for a day would mend that, but would list two moonlets where the player sees one body. It would change whether an order is filled for 12 of the launches, such as `bonbon_94_85_10` for A String of Beads.
-2. **Should a rock that's lying on a moonlet count as ring?** Now it does until it has been there for a day, and up to 16 did in one flight. So `gobstopper_48_80_11` fills A Bit of Everything with a ring of 201, of which 3 are on moonlets. Counting such rocks with their moonlet would change whether an order is filled for 12 of the launches, and would let a passing rock into a moonlet.
+1. **Two moonlets are one as soon as they touch,** even if they only brush at the last look, as in `bonbon_52_93_5`.
+2. **A loose rock that's lying on a moonlet is ring for its first day.** So `gobstopper_48_80_11` fills A Bit of Everything with a ring of 201, of which 3 are on moonlets.
 
 ## The orders
 
@@ -33,8 +33,22 @@ The brief says that moonlets are rocks that stay together over time, and leaves 
 | Passing Stranger | A ring of 60 rocks that's 95% ice, 250 escaped, and no moonlets |
 | A Bit of Everything | A ring of 200 rocks, with 10% of each material |
 | Salt and Pepper | A ring of 120 rocks, a moonlet that's 80% ice, and one that's 50% iron |
+| Silver and Gold | A ring of 400 rocks that's 25% ice and 25% sulfur |
+| The Shepherd | A ring of 300 rocks, and a moonlet of 350 |
+| The Marble | A ring of 40 rocks, and a moonlet that has 200 rocks from each moon |
 
-Each figure is the least that will do, unless it says otherwise.
+Each figure is the least that will do, unless it says otherwise, so The Marble allows other moonlets too. The first nine orders take one moon, and the last three take two.
+
+## A second moon
+
+- **It's aimed** with the usual controls while the sky stands still, and starts where the first did. There's no third.
+- **It waits** if any aloft rock's center is within 25,000 km of that point. The sky runs on, a whole hour at a time, until none is. Those hours pass at once, and the page says how many there were. If 24 aren't enough, the page says so, nothing is sent, and the sky stays as the first week left it.
+- **It gets a full week,** in which all the rocks pull on and hit each other alike, however fast they meet.
+- **The tally** has 720 rocks from its start, and each row says how many came from each moon. The hourly looks go on through the wait, and the launch neither makes nor ends a moonlet among the old rocks. The second moon counts as having been whole before its start.
+- **Afterward, or in flight,** you can aim it again from the same sky, or start over. Starting over keeps both launches in the controls.
+- **A two-moon order** is judged only when the second week ends, and its first week gets no verdict or portrait. Its hint sets up both launches, and starts over if the sky was left by another first launch.
+- **Each pair of launches** gets its own portrait, which names both. In free play, so does the first week.
+- **A link** adds `&second=` and the second launch. It, and "Use this launch", set up both, and the second is in the controls when you add it. If the second is damaged, the page says so, and sets up the first for the link's order. A link that has a good second launch and a one-moon order opens in free play, and says so.
 
 ## What the brief left open
 
