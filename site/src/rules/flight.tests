@@ -84,3 +84,18 @@ test "moonlets of 10 and 17 that meet in a flight's last hours are counted as on
   for fate in merged { parts.get_or_insert(fate, 0) += 1 }
   expect parts.values().sorted() == [10, 17]
 }
+
+// Rubble is chaotic, so the least change to any step would show in this sum.
+fn fingerprint(code: Str) -> F64 {
+  flight = Flight.finished(Launch.from_code(code) else panic("that's no launch"))
+  flight.rocks.sum(rock => rock.position.x + rock.position.y)
+}
+
+// These are from before there were second moons. Old links and portraits rely on them.
+test "a one-moon flight ends just where it always has" {
+  set_time_limit(2m)
+  expect fingerprint("lychee_55_80_15") == 1115.1531804879028
+  expect fingerprint("gobstopper_18_105_8") == 668.9787818108736
+  expect fingerprint("lychee_5_70_-15") == 53.7303818169952
+  expect fingerprint("pearl_25_70_0") == -127.04660587294492
+}
