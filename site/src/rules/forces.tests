@@ -160,7 +160,32 @@ test "a heap feels the same four forces at every height" (
     })
 
     expect stray(heap, physics.after_step(heap)) is none
+    expect physics.after_step(heap, search: :each_tick) == physics.after_step(heap)
   }
+}
+
+// Two of the smallest rocks, which will meet head on after `time`.
+fn closing_pair(km_per_second: Int, time: F64) -> List<Rock> {
+  speed = F64(km_per_second) / 20.0
+  ice = Rock { material: :ice, radius: 0.0115, position: Vector { x: 4.0 }, velocity: Vector {} }
+  position = Vector { x: 4.0, y: -0.023 - speed * time }
+  [ice, Rock { ..ice, material: :iron, position, velocity: Vector { y: speed } }]
+}
+
+test "a search at each tick misses no touch, however fast the rocks meet" {
+  // The fastest moon reaches the clouds at about 30 km/s.
+  for km_per_second in 1..=60 {
+    for moment in 0..30 {
+      pair = closing_pair(km_per_second, 0.002 * F64(moment))
+      expect stray(pair, physics.after_step(pair, search: :each_tick)) is none
+    }
+  }
+}
+
+test "a rock is knocked away by one that's too fast for a search at each step" {
+  pair = closing_pair(22, 0.055)
+  expect physics.after_step(pair)[0].velocity.y < 0.0
+  expect physics.after_step(pair, search: :each_tick)[0].velocity.y > 0.2
 }
 
 test "rocks with the very same center don't push each other" {

@@ -25,8 +25,12 @@ const blur = 0.05
 const stiffness = 25.0 * 25.0
 const damping = 17.5
 
-// Rocks that are farther apart than this at the start of a step are taken not to touch during it.
+// Rocks that are farther apart than this are taken not to touch before the next search for pairs.
 const nearby = 0.08
+
+// How often to search for rocks that may collide. Once a step is quicker, but could be late for a
+// pair that closes at over 15 km/s. A search at each tick misses no touch, at any speed.
+pub type Search = each_step | each_tick
 
 // A real ring is rounded off by thousands of orbits of collisions. The haze does that in a week, by
 // slowing motion toward and away from the planet. It never slows motion round it.
@@ -52,7 +56,7 @@ pub fn planet_pull(position: Vector, velocity: Vector) -> Vector {
 }
 
 // The rocks as they are `step_time` later.
-export fn after_step(take rocks: List<Rock>) -> List<Rock> {
+export fn after_step(take rocks: List<Rock>, search: Search = :each_step) -> List<Rock> {
   claim result.size == old rocks.size
   claim every i, rock in old rocks { result[i].material == rock.material }
   claim every i, rock in old rocks { identical(result[i].radius, rock.radius) }
@@ -68,7 +72,12 @@ export fn after_step(take rocks: List<Rock>) -> List<Rock> {
         or rocks[i].is_placed_by_its_height()
     }
 
-    accelerate(edit rocks, pushes(rocks, neighbors), tick_time)
+    pushed = match search {
+      :each_step => pushes(rocks, neighbors)
+      :each_tick => pushes(rocks, neighbors_now(rocks))
+    }
+
+    accelerate(edit rocks, pushed, tick_time)
     for edit rock in rocks { rock.fly() }
   }
 
@@ -164,6 +173,35 @@ spec fn attraction(rock: Rock, toward: Rock) -> Vector {
   between = toward.position - rock.position
   blurred = between.dot(between) + blur * blur
   between * (1.0 / (blurred * blurred.sqrt()))
+}
+
+// The pairs come in the same order as `survey`'s, so that their pushes round alike.
+fn neighbors_now(rocks: [Rock]) -> List<(Int, Int)> {
+  claim every a, rock in rocks {
+    every b in 0..a {
+      if are_neighbors(rock, rocks[b]) { result.has((a, b)) }
+    }
+  }
+
+  xs = rocks.map(rock => rock.position.x)
+  ys = rocks.map(rock => rock.position.y)
+  var found = List<(Int, Int)>()
+  for a, rock in rocks {
+    if rock.place != :aloft { continue }
+    (x, y) = (xs[a], ys[a])
+    for b in 0..a {
+      (dx, dy) = (xs[b] - x, ys[b] - y)
+      if dx * dx + dy * dy < nearby * nearby { found.push((a, b)) }
+    }
+  }
+
+  found
+}
+
+// Both are aloft, and they're within 4,000 km of each other.
+spec fn are_neighbors(first: Rock, second: Rock) -> Bool {
+  between = second.position - first.position
+  first.place == :aloft and second.place == :aloft and between.dot(between) < 0.08 * 0.08
 }
 
 // How each rock is accelerated by those that it touches.
