@@ -1,11 +1,11 @@
 // Counts every rock exactly once, as ring, moonlet, fallen or escaped.
 import json { Json }
 import ./logbook { Fate }
-import ./material { Material, Mix }
+import ./material { Material, Mix, Origin }
 import ./vector { Vector }
 
 // A rock as it's counted and drawn.
-pub data Speck { material: Material, fate: Fate, position: Vector }
+pub data Speck { material: Material, fate: Fate, position: Vector, origin: Origin = :first }
 pub Speck is Json
 
 // The moonlets are keyed by their clump's number.
@@ -18,6 +18,7 @@ pub data Census {
 
 pub fn Census.of(specks: [Speck]) -> Census {
   claim result.sorts(specks)
+  claim result.traces(specks)
 
   // Only a moonlet that has rocks is listed, so an empty one can't pad their number.
   claim every clump, _ in result.moonlets { specks.any(speck => speck.fate == :moonlet(clump)) }
@@ -31,6 +32,7 @@ pub fn Census.of(specks: [Speck]) -> Census {
   var census = Census {}
   for at, speck in specks {
     invariant census.sorts(specks[..at]) and census.all_rocks() == at
+    invariant census.traces(specks[..at])
     invariant every material: Material {
       census.all_of(material) == specks[..at].count(earlier => earlier.material == material)
     }
@@ -47,10 +49,10 @@ fn Census.add(edit self, speck: Speck) {
   }
 
   match speck.fate {
-    :ring => @ring.add(speck.material)
-    :moonlet(clump) => @moonlets.get_or_insert(clump, Mix {}).add(speck.material)
-    :fallen => @fallen.add(speck.material)
-    :escaped => @escaped.add(speck.material)
+    :ring => @ring.add(speck.material, speck.origin)
+    :moonlet(clump) => @moonlets.get_or_insert(clump, Mix {}).add(speck.material, speck.origin)
+    :fallen => @fallen.add(speck.material, speck.origin)
+    :escaped => @escaped.add(speck.material, speck.origin)
   }
 }
 
@@ -64,6 +66,23 @@ pub spec fn Census.sorts(self, specks: [Speck]) -> Bool {
         (@moonlets.get(clump) else Mix {}).of(material) == tally(specks, :moonlet(clump), material)
       }
   }
+}
+
+// Each rock is also counted under its own fate and the moon that it came from.
+pub spec fn Census.traces(self, specks: [Speck]) -> Bool {
+  every origin: Origin {
+    @ring.from(origin) == tally_from(specks, :ring, origin)
+      and @fallen.from(origin) == tally_from(specks, :fallen, origin)
+      and @escaped.from(origin) == tally_from(specks, :escaped, origin)
+      and every clump: Int {
+        (@moonlets.get(clump) else Mix {}).from(origin)
+          == tally_from(specks, :moonlet(clump), origin)
+      }
+  }
+}
+
+spec fn tally_from(specks: [Speck], fate: Fate, origin: Origin) -> Int {
+  specks.count(speck => speck.fate == fate and speck.origin == origin)
 }
 
 pub spec fn Census.all_rocks(self) -> Int {

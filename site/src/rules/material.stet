@@ -6,8 +6,18 @@ pub table Material | label: Str | adjective: Str | density: F64 {
   iron             | "Iron"     | "dark"         | 3.2
 }
 
-// How many rocks there are of each material in some part of the sky.
-pub data Mix { ice: Size = 0, sulfur: Size = 0, clay: Size = 0, iron: Size = 0 }
+// The moon that a rock came from.
+pub type Origin = first | second
+
+// How many rocks there are of each material in some part of the sky, and how many of all those came
+// from the second moon.
+pub data Mix {
+  ice: Size = 0,
+  sulfur: Size = 0,
+  clay: Size = 0,
+  iron: Size = 0,
+  from_second: Size = 0,
+}
 
 pub fn Mix.of(self, material: Material) -> Int {
   match material {
@@ -18,7 +28,15 @@ pub fn Mix.of(self, material: Material) -> Int {
   }
 }
 
-pub fn Mix.add(edit self, material: Material) {
+pub fn Mix.from(self, origin: Origin) -> Int {
+  match origin {
+    :first => @total() - @from_second
+    :second => @from_second
+  }
+}
+
+pub fn Mix.add(edit self, material: Material, origin: Origin) {
+  if origin == :second { @from_second += 1 }
   match material {
     :ice => @ice += 1
     :sulfur => @sulfur += 1
