@@ -1,4 +1,6 @@
 import test_tabs { BrowserTab, becomes_true, css, open_blank_tab, role }
+import ./rules/flight { Flight }
+import ./rules/launch { Launch }
 
 // Every frame has to be drawn, so a low frame rate keeps the tests quick.
 pub fn open_page(address: Str = "/") -> BrowserTab {
@@ -40,4 +42,17 @@ pub fn tab_to(tab: BrowserTab, target: Str) -> Bool {
   }
 
   false
+}
+
+pub fn launch_of(code: Str) -> Launch { Launch.from_code(code) else panic("that's no launch") }
+
+// The second moon at its start.
+pub fn second_start(first: Str, second: Str) -> Flight {
+  Flight.finished(launch_of(first)).with_second(launch_of(second)) else panic("it wasn't sent")
+}
+
+pub fn flown(take flight: Flight) -> Flight {
+  while not flight.is_over() { flight.step() }
+
+  flight
 }

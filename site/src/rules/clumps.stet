@@ -14,6 +14,9 @@ pub fn look(rocks: [Rock]) -> List<Sighting> {
   claim result.size == rocks.size
   claim every i, rock in rocks { (result[i] == :fallen) == (rock.place == :fallen) }
   claim every i, rock in rocks { (result[i] == :escaped) == (rock.place == :escaped) }
+  claim every i, sighting in result {
+    if sighting is :in_clump(first) { first <= i }
+  }
 
   // Linked rocks are in one clump.
   claim every a, rock in rocks {

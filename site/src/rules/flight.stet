@@ -1,52 +1,148 @@
-// One moon's week, from its launch to its portrait.
+// A moon's week, from its launch to its portrait. A second moon's week carries on from the first's.
 import ./census { Census, Speck }
 import ./clumps
-import ./launch { Launch, steps_per_hour }
+import ./launch { Launch, material_at, origin_at, rocks_sent, start, steps_per_hour }
 import ./logbook { Logbook }
 import ./material { Material }
 import ./moon { rock_count }
-import ./physics { Rock }
+import ./physics { Rock, Search }
 
 pub const hours_in_flight = 7 * 24
 pub const last_step = hours_in_flight * steps_per_hour
 
+// A second moon waits, for up to this many hours, while a rock is this near to where it starts.
+pub const longest_wait = 24
+pub const clearance_km = 25_000
+
+// `launch` is the first moon's. `steps` are counted from the start of the latest moon.
 pub type Flight {
   pub readonly launch: Launch,
+  pub readonly second: Launch? = none,
+  pub readonly hours_waited: Int = 0,
   pub readonly rocks: List<Rock>,
   pub readonly steps: Int,
   logbook: Logbook,
 }
-  // No rock appears or vanishes, and each keeps the material that it had in the moon.
-  claim @rocks.size == rock_count and @logbook.tracks.size == rock_count
-  claim every i, rock in @rocks { rock.material == @launch.moon.material_at(i) }
-  claim 0 <= @steps <= last_step
-  // The rocks are where the physics alone has taken them since the launch, whatever else is done.
-  claim identical(rocks_after(@steps, @launch), some(@rocks))
-  // On the hour, and so at the end, the logbook has just the rocks that are gone as gone.
-  claim if @steps % steps_per_hour == 0 {
-    every i, rock in @rocks {
-      (@logbook.latest(i) == :fallen) == (rock.place == :fallen)
-        and (@logbook.latest(i) == :escaped) == (rock.place == :escaped)
+  // No rock appears or vanishes, and each keeps the material that it had in its moon.
+  claim @rocks.size == (if @second is none { 360 } else { 720 })
+  claim @logbook.tracks.size == @rocks.size
+  claim every i in 0..rock_count { @rocks[i].material == @launch.moon.material_at(i) }
+  claim if @second is some(second) {
+    every i in rock_count..@rocks.size {
+      @rocks[i].material == second.moon.material_at(i - rock_count)
     }
   }
+  claim 0 <= @steps <= last_step and 0 <= @hours_waited <= longest_wait
+  // The rocks are where the physics alone has taken them since the launches, whatever else is done.
+  claim match @second {
+    none => identical(rocks_after(@steps, @launch), some(@rocks))
+    some(second) =>
+      identical(rocks_after_second(@steps, @launch, @hours_waited, second), some(@rocks))
+  }
+  // A second moon left at the first hour that it could, so the first launch decides its wait.
+  claim if @second is not none {
+    is_clear_after(@hours_waited, @launch)
+      and every hour in 0..@hours_waited { not is_clear_after(hour, @launch) }
+  }
+  // On the hour, and so at the end, the logbook has just the rocks that are gone as gone.
+  claim if @steps % steps_per_hour == 0 { is_up_to_date(@logbook, @rocks) }
+
+spec fn is_up_to_date(logbook: Logbook, rocks: [Rock]) -> Bool {
+  logbook.tracks.size == rocks.size and every i, rock in rocks {
+    match logbook.latest(i) {
+      :in_clump(first) => rock.place == :aloft and first <= i
+      :fallen => rock.place == :fallen
+      :escaped => rock.place == :escaped
+    }
+  }
+}
 
 // It's none only if the physics panics on the way.
 spec fn rocks_after(steps: Int, launch: Launch) -> List<Rock>? {
   if steps <= 0 { return launched(launch) }
-  stepped(try rocks_after(steps - 1, launch))
+  stepped(try rocks_after(steps - 1, launch), :each_step)
+}
+
+// The first moon's rocks, so many hours after its week.
+spec fn rocks_left(hours: Int, launch: Launch) -> List<Rock>? {
+  rocks_after(last_step + hours * steps_per_hour, launch)
+}
+
+spec fn rocks_after_second(steps: Int, first: Launch, hours: Int, second: Launch) -> List<Rock>? {
+  if steps <= 0 { return joined(try rocks_left(hours, first), second) }
+  stepped(try rocks_after_second(steps - 1, first, hours, second), :each_tick)
+}
+
+spec fn is_clear_after(hours: Int, launch: Launch) -> Bool {
+  rocks_left(hours, launch) is some(rocks) and is_start_clear(rocks)
 }
 
 fn launched(launch: Launch) -> List<Rock>? { launch.rocks() }
-fn stepped(rocks: List<Rock>) -> List<Rock>? { physics.after_step(rocks) }
+fn joined(rocks: List<Rock>, launch: Launch) -> List<Rock>? { rocks + launch.rocks() }
+
+fn stepped(rocks: List<Rock>, search: Search) -> List<Rock>? {
+  physics.after_step(rocks, search: search)
+}
 
 pub fn Flight.new(launch: Launch) -> Flight {
-  claim result.launch == launch and result.steps == 0
+  claim result.launch == launch and result.second is none and result.steps == 0
   claim every i, track in result.logbook.tracks {
     every sighting in track { sighting == clumps.look(result.rocks)[i] }
   }
 
   rocks = launch.rocks()
   Flight { launch, logbook: Logbook(clumps.look(rocks)), rocks, steps: 0 }
+}
+
+// The second moon at its start, in the sky that this week left. It's none if the start doesn't
+// clear in time.
+pub fn Flight.with_second(self, second: Launch) -> Flight? {
+  require @is_over() and @second is none
+  claim (result is none) == every hour in 0..=24 { not is_clear_after(hour, @launch) }
+  claim if result is some(next) {
+    next.launch == @launch and next.second == second and next.steps == 0
+  }
+
+  // Sending it moves no old rock, and changes no old rock's fate. Only waiting does.
+  claim if is_start_clear(@rocks) {
+    result is some(next) and next.hours_waited == 0 and every i, rock in @rocks {
+      identical(next.rocks[i], rock) and next.logbook.fate(i) == @logbook.fate(i)
+    }
+  }
+
+  // It starts as one moonlet, and not on top of an old rock.
+  claim if result is some(next) {
+    every i in 0..rock_count {
+      next.logbook.fate(rock_count + i) == :moonlet(rock_count) and not is_in_the_way(next.rocks[i])
+    }
+  }
+
+  var rocks = copy @rocks, logbook = copy @logbook, hours_waited = 0
+  while not is_start_clear(rocks) {
+    if hours_waited == longest_wait { return none }
+    for _ in 0..steps_per_hour { rocks = physics.after_step(rocks) }
+
+    logbook.record(clumps.look(rocks))
+    hours_waited += 1
+  }
+
+  logbook.add_moon(rock_count)
+  Flight { launch: @launch, second, hours_waited, rocks: rocks + second.rocks(), steps: 0, logbook }
+}
+
+fn is_start_clear(rocks: [Rock]) -> Bool { not rocks.any(rock => is_in_the_way(rock)) }
+
+fn is_in_the_way(rock: Rock) -> Bool {
+  rock.place == :aloft
+    and (rock.position - start).length() <= F64(clearance_km) / F64(launch.planet_km)
+}
+
+// Two moons' rocks can meet too fast for the quick search. One moon's keep it, so that every old
+// link still gives the same flight.
+fn Flight.search(self) -> Search {
+  claim (result == :each_step) == (@second is none)
+
+  if @second is none { :each_step } else { :each_tick }
 }
 
 pub fn Flight.hour(self) -> Int { @steps / steps_per_hour }
@@ -59,8 +155,8 @@ pub fn Flight.is_over(self) -> Bool {
 
 pub fn Flight.step(edit self) {
   // Only the forces move the rocks. The launch, the time and the logbook have no say.
-  claim old @is_over() or identical(@rocks, physics.after_step(old @rocks))
-  claim @launch == old @launch
+  claim old @is_over() or identical(@rocks, physics.after_step(old @rocks, search: @search()))
+  claim @launch == old @launch and @second == old @second and @hours_waited == old @hours_waited
   claim if old @is_over() { identical(self, old self) } else { @steps == old @steps + 1 }
 
   // The logbook gets one look at the real rocks each hour, and nothing in between.
@@ -73,17 +169,19 @@ pub fn Flight.step(edit self) {
   }
 
   if @is_over() { return }
-  @rocks = physics.after_step(@rocks)
+  @rocks = physics.after_step(@rocks, search: @search())
   @steps += 1
   if @steps % steps_per_hour == 0 { @logbook.record(clumps.look(@rocks)) }
 }
 
 // Every rock, with its fate as of the latest hourly look.
 pub fn Flight.specks(self) -> List<Speck> {
-  claim result.size == rock_count
+  claim result.size == @rocks.size
   claim every i, speck in result {
-    speck.material == @launch.moon.material_at(i) and speck.fate == @logbook.fate(i)
+    speck.material == @rocks[i].material and speck.fate == @logbook.fate(i)
   }
+
+  claim every i, speck in result { (speck.origin == :first) == (i < 360) }
 
   claim every i, speck in result { identical(speck.position, @rocks[i].position) }
   claim if @is_over() {
@@ -93,26 +191,27 @@ pub fn Flight.specks(self) -> List<Speck> {
     }
   }
 
-  List.filled_by(rock_count, i => Speck {
+  List.filled_by(@rocks.size, i => Speck {
     material: @rocks[i].material,
     fate: @logbook.fate(i),
     position: @rocks[i].position,
+    origin: origin_at(i),
   })
 }
 
 pub fn Flight.census(self) -> Census {
-  claim result.sorts(@specks())
-  claim result.all_rocks() == rock_count
+  claim result.sorts(@specks()) and result.traces(@specks())
+  claim result.all_rocks() == rocks_sent(@second)
   claim every material: Material {
     result.all_of(material)
-      == range_list(0, rock_count).count(i => @launch.moon.material_at(i) == material)
+      == range_list(0, rocks_sent(@second)).count(i => material_at(i, @launch, @second) == material)
   }
 
   Census.of(@specks())
 }
 
 pub fn Flight.finished(launch: Launch) -> Flight {
-  claim result.launch == launch and result.is_over()
+  claim result.launch == launch and result.second is none and result.is_over()
 
   var flight = Flight(launch)
   while not flight.is_over() { flight.step() }

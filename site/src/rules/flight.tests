@@ -1,5 +1,6 @@
 import ./logbook { Fate }
 import ./material { Mix }
+import ./vector { Vector }
 
 fn angular_momentum(rocks: [Rock]) -> F64 {
   rocks.sum(rock => rock.mass() * rock.position.cross(rock.velocity))
@@ -98,4 +99,35 @@ test "a one-moon flight ends just where it always has" {
   expect fingerprint("gobstopper_18_105_8") == 668.9787818108736
   expect fingerprint("lychee_5_70_-15") == 53.7303818169952
   expect fingerprint("pearl_25_70_0") == -127.04660587294492
+}
+
+const any_launch = Launch { moon: :pearl, height: 30, speed: 80, spin: 0 }
+
+// A finished week that no launch would give, with a rock in a circular orbit through each point.
+fn week_that_left(points: [Vector]) -> Flight {
+  var rocks = any_launch.rocks().map(rock => Rock { ..rock, place: :escaped })
+  for i, position in points {
+    velocity = position.perpendicular() / position.length().pow(1.5)
+    rocks[i] = Rock { ..rocks[i], position, velocity, place: :aloft }
+  }
+
+  Flight { launch: any_launch, logbook: Logbook(clumps.look(rocks)), rocks, steps: last_step }
+}
+
+fn wait_after(points: [Vector]) -> Int? {
+  week_that_left(points).with_second(any_launch).map(flight => flight.hours_waited)
+}
+
+test "a second moon waits for an aloft rock within 25,000 km, and for no other" {
+  // The rocks that have escaped are all lying at the start.
+  expect wait_after([]) == 0
+  expect wait_after([start + Vector { x: 0.5 }]) == 1
+  expect wait_after([start + Vector { x: 0.5001 }]) == 0
+}
+
+test "a second moon waits 24 hours, and no longer" {
+  // One rock of this train comes to the start each hour, since an hour is 1.44 units of time.
+  train = List.filled_by(25, hour => start.turned(-F64(hour) * 1.44 / 6.0.pow(1.5)))
+  expect wait_after(train[..24]) == 24
+  expect wait_after(train) is none
 }

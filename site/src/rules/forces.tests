@@ -3,6 +3,7 @@
 //
 // If a test here fails, the physics has gained, lost or changed a force. Don't copy the change into
 // the model unless README.md is to name it too.
+import ../helpers { second_start }
 import ./flight { Flight }
 import ./launch { Launch }
 import ./material { Material }
@@ -114,6 +115,17 @@ test "the steps of real flights are just the four forces" {
 
     // The model is slow, so after the first pass it only checks one step in each hour or so.
     if flight.hour() < 12 or flight.steps % 19 == 0 { expect stray(before, flight.rocks) is none }
+  }
+}
+
+// This moon plows into the ring at up to 17 km/s.
+test "the steps of a second moon's first day are just the four forces, among all 720 rocks" {
+  set_time_limit(3m)
+  var flight = second_start("lychee_28_73_-5", "bonbon_43_123_-11")
+  while flight.hour() < 24 {
+    before = flight.rocks
+    flight.step()
+    if flight.hour() < 8 or flight.steps % 19 == 0 { expect stray(before, flight.rocks) is none }
   }
 }
 

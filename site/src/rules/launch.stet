@@ -2,7 +2,8 @@
 // same flight, so it's also all that a link needs.
 import json { Json }
 import math { tau }
-import ./moon { Moon, pebbles }
+import ./material { Material, Origin }
+import ./moon { Moon, pebbles, rock_count }
 import ./physics { Rock }
 import ./vector { Vector }
 
@@ -89,6 +90,23 @@ pub fn Launch.rocks(self) -> List<Rock> {
     position: start + pebbles[i].offset,
     velocity: velocity + pebbles[i].offset.perpendicular() * spin_rate,
   })
+}
+
+// A sky lists the first moon's rocks, and then those of the second, if there is one.
+pub fn rocks_sent(second: Launch?) -> Int {
+  if second is none { rock_count } else { 2 * rock_count }
+}
+
+pub fn origin_at(index: Int) -> Origin {
+  if index < rock_count { :first } else { :second }
+}
+
+pub fn material_at(index: Int, first: Launch, second: Launch?) -> Material {
+  if index >= rock_count and second is some(later) {
+    return later.moon.material_at(index - rock_count)
+  }
+
+  first.moon.material_at(index)
 }
 
 // The launch as a word for a link, such as "pearl_30_80_-5".

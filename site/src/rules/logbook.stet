@@ -39,6 +39,28 @@ pub fn Logbook.record(edit self, seen: [Sighting]) {
   }
 }
 
+// Takes in a new moon's rocks, as one clump that has been whole for a long time.
+pub fn Logbook.add_moon(edit self, count: Size) {
+  // A clump is numbered by its first rock, so the moon's number is a new one.
+  proved require every rock in 0..@tracks.size { @latest(rock) != :in_clump(@tracks.size) }
+
+  spec earlier = old @tracks.size
+  claim @tracks.size == earlier + count
+  claim every rock, track in old @tracks { @tracks[rock] == track }
+  claim every rock in earlier..@tracks.size {
+    every sighting in @tracks[rock] { sighting == :in_clump(earlier) }
+  }
+
+  // No moonlet is made or ended among the earlier rocks, and the moon is one of its own.
+  claim every rock in 0..earlier { @fate(rock) == (old self).fate(rock) }
+  claim every rock in earlier..@tracks.size {
+    count < smallest_moonlet or @fate(rock) == :moonlet(earlier)
+  }
+
+  whole = List.filled(looks_kept, Sighting.in_clump(@tracks.size))
+  @tracks.grow_by(count, whole)
+}
+
 pub fn Logbook.latest(self, rock: Int) -> Sighting {
   require 0 <= rock < @tracks.size
   claim never panics

@@ -55,3 +55,17 @@ test "two moonlets that have been apart all day are one as soon as they meet" {
   book.record(clumps_of([36]))
   expect fates(book) == List.filled(27, Fate.moonlet(0)) + List.filled(9, Fate.ring)
 }
+
+test "a new moon is a moonlet at once, and the rocks that were gathering keep their hours" {
+  var book = Logbook(clumps_of([6, 6, 10]))
+  for _ in 0..20 { book.record(clumps_of([12, 10])) }
+
+  book.add_moon(15)
+  moonlets = List.filled(10, Fate.moonlet(12)) + List.filled(15, Fate.moonlet(22))
+  for _ in 0..5 {
+    expect fates(book) == List.filled(12, Fate.ring) + moonlets
+    book.record(clumps_of([12, 10, 15]))
+  }
+
+  expect fates(book) == List.filled(12, Fate.moonlet(0)) + moonlets
+}

@@ -25,7 +25,7 @@ const blur = 0.05
 const stiffness = 25.0 * 25.0
 const damping = 17.5
 
-// Rocks that are farther apart than this are taken not to touch before the next search for pairs.
+// The quick search takes rocks that begin a step farther apart than this not to touch during it.
 const nearby = 0.08
 
 // How often to search for rocks that may collide. Once a step is quicker, but could be late for a
@@ -175,33 +175,25 @@ spec fn attraction(rock: Rock, toward: Rock) -> Vector {
   between * (1.0 / (blurred * blurred.sqrt()))
 }
 
-// The pairs come in the same order as `survey`'s, so that their pushes round alike.
+// Every pair that's close enough to be touching now, found by a sweep from left to right.
 fn neighbors_now(rocks: [Rock]) -> List<(Int, Int)> {
-  claim every a, rock in rocks {
-    every b in 0..a {
-      if are_neighbors(rock, rocks[b]) { result.has((a, b)) }
+  widest = 2.0 * (rocks.map(rock => rock.radius).max() else 0.0)
+  var aloft = List<(F64, F64, Int)>(), found = List<(Int, Int)>()
+  for i, rock in rocks {
+    if rock.place == :aloft { aloft.push((rock.position.x, rock.position.y, i)) }
+  }
+
+  aloft.sort_by(((x, _, _)) => x)
+  for at, (x, y, a) in aloft {
+    for (other_x, other_y, b) in aloft[at + 1..] {
+      if other_x - x > widest { break }
+      if (other_y - y).abs() <= widest { found.push((max(a, b), min(a, b))) }
     }
   }
 
-  xs = rocks.map(rock => rock.position.x)
-  ys = rocks.map(rock => rock.position.y)
-  var found = List<(Int, Int)>()
-  for a, rock in rocks {
-    if rock.place != :aloft { continue }
-    (x, y) = (xs[a], ys[a])
-    for b in 0..a {
-      (dx, dy) = (xs[b] - x, ys[b] - y)
-      if dx * dx + dy * dy < nearby * nearby { found.push((a, b)) }
-    }
-  }
-
+  // This is `survey`'s order, so that the pushes round alike.
+  found.sort()
   found
-}
-
-// Both are aloft, and they're within 4,000 km of each other.
-spec fn are_neighbors(first: Rock, second: Rock) -> Bool {
-  between = second.position - first.position
-  first.place == :aloft and second.place == :aloft and between.dot(between) < 0.08 * 0.08
 }
 
 // How each rock is accelerated by those that it touches.
