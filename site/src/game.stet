@@ -1,8 +1,9 @@
-// The launch that the player is planning, and the flight that comes of it.
+// The launches that the player is planning, and the flight that comes of them.
+import widgets/toasts
 import ./album
 import ./progress
 import ./rules/census { Census, Speck }
-import ./rules/flight { Flight, hours_in_flight }
+import ./rules/flight { Flight, hours_in_flight, longest_wait }
 import ./rules/launch { Launch, steps_per_hour }
 import ./rules/order { Order }
 import ./rules/portrait { Portrait }
@@ -16,16 +17,28 @@ pub table Pace | label: Str | factor: F64 {
 }
 
 pub var order = Order.first_ring
-pub var launch = Launch { moon: :pearl, height: 60, speed: 80, spin: 0 }
 pub var phase = Phase.aiming
 pub var pace = Pace.normal
 pub var is_paused = false
 pub var is_skipping = false
 
-// The latest flight. It changes at every frame, so views use `specks` and `hour` instead.
+pub var first_launch = Launch { moon: :pearl, height: 60, speed: 80, spin: 0 }
+pub var second_launch: Launch? = none
+
+// Once a second moon has been added, this is the sky that each try at it starts from.
+var first_week: Flight? = none
+pub live is_second_moon = @first_week is not none
+pub live can_add_moon = @phase == :finished and not @is_second_moon and @order.allows_second_moon()
+
+// The launch that's in the controls. A second one begins as a copy of the first.
+pub live launch = if @is_second_moon { @second_launch else @first_launch } else { @first_launch }
+pub live second_in_play = if @is_second_moon { some(@launch) } else { none }
+
+// The latest flight. It changes at every frame, so views use the three vars below it instead.
 pub var flight: Flight? = none
 pub var specks: List<Speck> = []
 pub var hour = 0
+pub var hours_waited = 0
 pub live census = Census.of(@specks)
 pub live is_filled = @phase == :finished and @order.is_filled_by(@census)
 
@@ -37,40 +50,84 @@ pub var last_tries = Map<Order, Census>()
 // The part of a step that's due but not yet taken. Drawing it keeps slow motion smooth.
 pub var step_due = 0.0
 
-// What's flown and judged is the launch that the page shows, and only a whole week is judged.
-tested claim if @phase != :aiming { @flight?.launch == @launch }
+// What's flown and judged is the launches that the page shows, and only a whole week is judged.
+tested claim if @phase != :aiming {
+  @flight is some(flown) and flown.launch == @first_launch and flown.second == @second_in_play
+}
+
 tested claim if @phase == :finished { @flight is some(flown) and flown.is_over() }
+
+// A second moon only goes where it's allowed, and is aimed at the sky that the first one left.
+tested claim if @first_week is some(week) {
+  @order.allows_second_moon()
+    and week.is_over()
+    and week.launch == @first_launch
+    and week.second is none
+    and (@phase != :aiming or @flight?.rocks == week.rocks)
+}
 
 // Changing to another order calls off any flight, so none is judged by an order it wasn't sent for.
 pub fn choose(chosen: Order) {
   if chosen == @order { return }
   @order = chosen
-  @phase = :aiming
+  start_over()
 }
 
 pub fn aim(chosen: Launch) {
-  if @phase == :aiming { @launch = chosen }
+  if @phase != :aiming { return }
+  if @is_second_moon { @second_launch = chosen } else { @first_launch = chosen }
 }
 
-pub fn set_up(chosen: Order, planned: Launch) {
+pub fn set_up(chosen: Order, first: Launch, second: Launch?) {
   @order = chosen
-  @launch = planned
-  @phase = :aiming
+  @first_launch = first
+  @second_launch = second
+  start_over()
 }
 
 pub fn send_moon() {
   if @phase != :aiming { return }
-  fresh = Flight(@launch)
-  @specks = fresh.specks()
-  @flight = fresh
-  @hour = 0
+  fresh = if @first_week is some(week) { week.with_second(@launch) } else { some(Flight(@launch)) }
+  show(fresh else {
+    toasts.show(
+      "Rocks were still in the way after {longest_wait} hours, so the second moon wasn't sent.",
+      kind: :warning,
+    )
+
+    return
+  })
+
   @step_due = 0.0
   @is_paused = false
   @is_skipping = false
   @phase = :flying
 }
 
-pub fn aim_again() { @phase = :aiming }
+fn show(shown: Flight) {
+  @specks = shown.specks()
+  @hour = shown.hour()
+  @hours_waited = shown.hours_waited
+  @flight = shown
+}
+
+pub fn add_second_moon() {
+  if not @can_add_moon { return }
+  @first_week = @flight
+  @second_launch = @launch
+  aim_again()
+}
+
+// Goes back to the latest moon's launch.
+pub fn aim_again() {
+  if @first_week is some(week) { show(week) }
+  @phase = :aiming
+}
+
+pub fn start_over() {
+  @first_week = none
+  @phase = :aiming
+}
+
 pub fn toggle_pause() { @is_paused = not @is_paused }
 pub fn set_pace(chosen: Pace) { @pace = chosen }
 
@@ -119,7 +176,14 @@ fn take_due_steps() {
 
 fn finish() {
   @phase = :finished
-  taken = Portrait { order: @order, launch: @launch, specks: @specks, taken: Clock.now() }
+  taken = Portrait {
+    order: @order,
+    launch: @first_launch,
+    second: @second_in_play,
+    specks: @specks,
+    taken: Clock.now(),
+  }
+
   @portrait = taken
   album.keep(taken)
   @last_tries[@order] = @census

@@ -56,3 +56,17 @@ pub fn flown(take flight: Flight) -> Flight {
 
   flight
 }
+
+// Plans a launch from its code, and sends it as the second moon.
+pub fn send_second(tab: BrowserTab, code: Str) {
+  launch = launch_of(code)
+  plan(tab, launch.moon.label, launch.height, launch.speed, launch.spin)
+  tab.click("Send the second moon")
+}
+
+pub fn album_size(tab: BrowserTab) -> Int {
+  tab.click("Album")
+  size = tab.count(css(".album li"))
+  tab.click("Close the album")
+  size
+}

@@ -33,5 +33,5 @@ pub fn follow() {
     )
   }
 
-  game.set_up(order else :free_play, shared)
+  game.set_up(order else :free_play, shared, none)
 }

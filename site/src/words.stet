@@ -20,7 +20,22 @@ pub fn launch(sent: Launch) -> Text {
   "{sent.moon.label}, passing at {height(sent)}. {speed(sent)}, {spin(sent).lower_ascii()}."
 }
 
+// A line for each moon that was sent.
+pub fn launches(first: Launch, second: Launch?) -> List<Text> {
+  later = second else return [launch(first)]
+  ["First: {launch(first)}", "Second: {launch(later)}"]
+}
+
 pub fn time(hour: Int) -> Text { "Day {hour / 24 + 1} of 7, {(hour % 24).zero_pad(2)}:00" }
+
+pub fn wait(hours: Int) -> Text {
+  if hours == 0 { return "The second moon didn't have to wait." }
+  "The second moon waited {hours.with_noun("hour", "hours")} for its start to clear."
+}
+
+pub fn origins(rocks: Mix) -> Text {
+  "{rocks.from(:first)} from the first moon, {rocks.from(:second)} from the second"
+}
 
 pub fn mix(rocks: Mix) -> Text {
   present = Material.all.filter(material => rocks.of(material) > 0)
@@ -60,8 +75,11 @@ pub fn reading(measure: Measure, census: Census) -> Text {
   "{measure.read(census)}{if is_share { "%" } else { "" }}"
 }
 
-pub fn outcome(order: Order, census: Census) -> Text {
-  if order == :free_play { return "One week later" }
+pub fn outcome(order: Order, census: Census, is_second_moon: Bool) -> Text {
+  if order == :free_play {
+    return if is_second_moon { "Another week later" } else { "One week later" }
+  }
+
   if order.is_filled_by(census) { return "Order filled" }
   "Not yet: {order.wishes().count(it => it.is_met(census))} of {order.wishes().size} met"
 }

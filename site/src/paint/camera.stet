@@ -1,4 +1,5 @@
 // What part of the sky is in view, and where that puts each point on a canvas.
+import ../rules/moon { rock_count }
 import ../rules/physics { Rock }
 import ../rules/vector { Vector }
 
@@ -13,12 +14,29 @@ pub const full_roll = 0.24
 
 pub const aiming = Camera { center: Vector { x: -1.7, y: -0.3 }, extent: Vector { x: 5.2, y: 3.6 } }
 
-// Closes in on the moon for its first pass, and then draws back to take in the whole ring.
+// The view for aiming, widened to take in every rock that's aloft.
+pub fn aiming_among(rocks: [Rock]) -> Camera {
+  var low = aiming.center - aiming.extent, high = aiming.center + aiming.extent
+  for point in aloft(rocks) {
+    low = Vector { x: min(low.x, point.x - 0.4), y: min(low.y, point.y - 0.4) }
+    high = Vector { x: max(high.x, point.x + 0.4), y: max(high.y, point.y + 0.4) }
+  }
+
+  Camera { center: (low + high) / 2.0, extent: (high - low) / 2.0 }
+}
+
+// Closes in on the latest moon for its first pass, and then draws back to take in the whole ring.
 pub fn following(rocks: [Rock], hour: Int) -> Camera {
-  points = rocks.filter(rock => rock.place == :aloft).map(rock => rock.position)
+  points = aloft(rocks)
   if points.is_empty() { return Camera { extent: Vector {} + 3.5 } }
+  latest = aloft(rocks[max(0, rocks.size - rock_count)..])
+  if latest.is_empty() { return on_ring(points) }
   settled = ((F64(hour) - 14.0) / 10.0).clamp(0.0, 1.0)
-  on_moon(points) * (1.0 - settled) + on_ring(points) * settled
+  on_moon(latest) * (1.0 - settled) + on_ring(points) * settled
+}
+
+fn aloft(rocks: [Rock]) -> List<Vector> {
+  rocks.filter(rock => rock.place == :aloft).map(rock => rock.position)
 }
 
 // The planet and the moon, side by side.

@@ -32,3 +32,18 @@ test "what's dragged or pinched stays under the pointer" {
   after = before.dragged(from, to, each(0.5, 1.0, 2.0, 100.0), size)
   expect (Lens(after, size).pixel(Lens(before, size).point(from)) - to).length() < 1e-6
 }
+
+test "the camera follows a second moon in, and not the rocks that were already there" {
+  moon = Launch { moon: :pearl, height: 30, speed: 80, spin: 0 }.rocks()
+  opposite = moon.map(rock => Rock { ..rock, position: -rock.position })
+  expect following(opposite + moon, 3) == following(moon, 3)
+}
+
+test "the view for aiming takes in any rock that's aloft" (x: i8, y: i8) {
+  position = Vector { x: F64(x), y: F64(y) } / 14.0
+  rock = Rock { material: :ice, radius: 0.01, position, velocity: Vector {} }
+  lens = Lens(aiming_among([rock]), Vector { x: 390.0, y: 200.0 })
+  for pixel in [lens.pixel(position), lens.pixel(launch.start), lens.planet] {
+    expect 0.0 < pixel.x < 390.0 and 0.0 < pixel.y < 200.0
+  }
+}

@@ -12,6 +12,7 @@ import ./still { Still }
 
 // A portrait is laid out at this size, and scaled to its canvas, which has the same shape.
 const size = Vector { x: 900.0, y: 600.0 }
+const line_height = 19.0
 const serif = `"Iowan Old Style", "Palatino Linotype", Palatino, Georgia, serif`
 
 pub fn paint(canvas: HTMLCanvasElement, portrait: Portrait, has_plate: Bool) {
@@ -20,10 +21,16 @@ pub fn paint(canvas: HTMLCanvasElement, portrait: Portrait, has_plate: Bool) {
   pen.set_transform(density, 0, 0, density, 0, 0)
 
   result = Still.of(portrait.specks)
-  lens = Lens(result.camera(), size - Vector { y: if has_plate { 70.0 } else { 0.0 } })
+  plate_height = if has_plate { 70.0 + extra_height(portrait) } else { 0.0 }
+  lens = Lens(result.camera(), size - Vector { y: plate_height })
   sky.paint_space(pen, size, portrait.order.planet)
   rings.paint(pen, lens, portrait.order.planet, result, 1.0, result.best_time())
   if has_plate { paint_plate(pen, portrait) }
+}
+
+// A second launch takes another line.
+fn extra_height(portrait: Portrait) -> F64 {
+  if portrait.second is none { 0.0 } else { line_height }
 }
 
 fn paint_plate(pen: Pen, portrait: Portrait) {
@@ -38,10 +45,13 @@ fn paint_plate(pen: Pen, portrait: Portrait) {
 
   census = portrait.census()
   faint = color.hex(0x9aa1c2)
-  write(pen, portrait.order.planet.label.upper_ascii(), 490.0, "600 13px {serif}", color.gold)
-  write(pen, words.caption(census), 522.0, "28px {serif}", color.white)
-  write(pen, words.tally(census), 547.0, "14px {serif}", faint)
-  write(pen, words.launch(portrait.launch), 566.0, "italic 14px {serif}", faint)
+  top = 490.0 - extra_height(portrait)
+  write(pen, portrait.order.planet.label.upper_ascii(), top, "600 13px {serif}", color.gold)
+  write(pen, words.caption(census), top + 32.0, "28px {serif}", color.white)
+  write(pen, words.tally(census), top + 57.0, "14px {serif}", faint)
+  for i, line in words.launches(portrait.launch, portrait.second) {
+    write(pen, line, top + 76.0 + F64(i) * line_height, "italic 14px {serif}", faint)
+  }
 }
 
 fn write(pen: Pen, text: Str, y: F64, font: Str, ink: Color) {

@@ -2,13 +2,13 @@
 import browser
 import math { tau }
 import ../rules/material { Material }
-import ../rules/moon { Moon, pebbles }
+import ../rules/moon { Moon, pebbles, rock_count }
 import ../rules/vector { Vector }
 import ./camera { flipped }
 import ./color
 import ./pen { Pen }
 
-// A rock on the canvas. Its index in the moon gives it its size and shape.
+// A rock on the canvas. Its index in the sky gives it its size and shape.
 pub data Grain { index: Int, material: Material, pixel: Vector }
 
 // From far away, rocks are drawn larger than life, or they'd vanish.
@@ -30,7 +30,7 @@ pub fn paint_grains(pen: Pen, grains: [Grain], scale: F64) {
 fn fill_pebbles(pen: Pen, grains: [Grain], scale: F64, inset: F64 = 0.0) {
   pen.begin_path()
   for grain in grains {
-    whole = max(least_pixels, pebbles[grain.index].radius * scale)
+    whole = max(least_pixels, pebbles[grain.index % rock_count].radius * scale)
     center = grain.pixel - whole * inset * 0.7
     (radius, slant) = (whole * (1.0 - inset), F64(grain.index))
     pen.move_to(center.x, center.y)

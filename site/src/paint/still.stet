@@ -15,7 +15,7 @@ pub const enlargement = 1.35
 // The ring at one distance from the planet. Band number n is at n times `band_width`.
 pub data Band { color: Color, opacity: F64 }
 
-// A rock, by its index in the moon, and where it is within its body.
+// A rock, by its index in the sky, and where it is within its body.
 pub data Member { index: Int, material: Material, offset: Vector }
 
 // A moonlet, or a single loose rock.

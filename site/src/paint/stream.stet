@@ -79,7 +79,7 @@ const flash_seconds = 1.4
 pub fn Flashes.new() -> Flashes { Flashes {} }
 
 pub fn Flashes.follow(edit self, rocks: [Rock], seconds: F64) {
-  @ages.retain((index, _) => rocks[index].place == :fallen)
+  @ages.retain((index, _) => index < rocks.size and rocks[index].place == :fallen)
   for index, rock in rocks {
     if rock.place == :fallen { @ages.get_or_insert(index, 0.0) += seconds }
   }

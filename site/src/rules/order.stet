@@ -96,6 +96,8 @@ pub table Order.example(self) -> Launch {
   :free_play       => Launch { moon: :gobstopper, height: 35, speed: 80, spin: 0 }
 }
 
+pub fn Order.allows_second_moon(self) -> Bool { self == :free_play }
+
 // The orders that there are to fill.
 pub const commissions: List<Order> = Order.all.filter(order => order != :free_play)
 

@@ -1,21 +1,29 @@
 // The record of a finished flight, from which its picture is drawn.
 import json { Json }
 import ./census { Census, Speck }
-import ./launch { Launch }
-import ./moon { rock_count }
+import ./launch { Launch, material_at, origin_at, rocks_sent }
 import ./order { Order }
 
 // A portrait that was saved with a rock missing, added or changed is refused when it's read.
-pub data Portrait { order: Order, launch: Launch, specks: List<Speck>, taken: Moment }
-  where has_every_rock(launch, specks)
+pub data Portrait {
+  order: Order,
+  launch: Launch,
+  second: Launch? = none,
+  specks: List<Speck>,
+  taken: Moment,
+} where has_every_rock(launch, second, specks)
 
 pub Portrait is Json
 
-fn has_every_rock(launch: Launch, specks: [Speck]) -> Bool {
-  specks.map(speck => speck.material) == List.filled_by(rock_count, i => launch.moon.material_at(i))
+fn has_every_rock(launch: Launch, second: Launch?, specks: [Speck]) -> Bool {
+  specks.map(speck => (speck.material, speck.origin))
+    == List.filled_by(rocks_sent(second), i => (material_at(i, launch, second), origin_at(i)))
 }
 
 pub fn Portrait.census(self) -> Census { Census.of(@specks) }
 
-// Sending the same launch for the same order gives the same portrait, so it has the same name.
-pub fn Portrait.name(self) -> Text { "{@order.name}-{@launch.code()}" }
+// Sending the same launches for the same order gives the same portrait, so it has the same name.
+pub fn Portrait.name(self) -> Text {
+  first = "{@order.name}-{@launch.code()}"
+  if @second is some(second) { "{first}-{second.code()}" } else { first }
+}

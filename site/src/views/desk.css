@@ -15,13 +15,14 @@ footer {
   position: sticky;
   bottom: 0;
   display: flex;
+  flex-wrap: wrap;
   gap: 0.5rem;
   margin-top: auto;
   padding: 0.6rem 0 1rem;
   background: var(--panel);
 }
 
-footer button { flex: 1; min-height: 2.75rem; font-size: 0.95rem }
+footer button { flex: 1; min-height: 2.75rem; padding-inline: 0.6rem; font-size: 0.95rem }
 
 @media (max-width: 800px) and (orientation: portrait) {
   .desk { overflow: visible; border: 0 }

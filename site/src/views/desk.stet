@@ -14,34 +14,46 @@ pub view Desk() {
       <Controls/>
     } else {
       <OrderCard order={game.order} census={game.census}/>
-      <Tally census={game.census}/>
-      <p class="sent">{words.launch(game.launch)}</p>
+      <Tally census={game.census} has_two_moons={game.is_second_moon}/>
+      <div class="sent">
+        for line in words.launches(game.first_launch, game.second_in_play) { <p>{line}</p> }
+        if game.is_second_moon { <p>{words.wait(game.hours_waited)}</p> }
+      </div>
     }
     <Buttons/>
   </tabs.Panel>
 }
 
-table Move   | label: Str {
-  send       | "Send the moon"
-  skip       | "Skip to the end"
-  call_off   | "Call it off"
-  try_again  | "Try again"
-  next_order | "Next order"
+table Move         | label: Str {
+  send             | "Send the moon"
+  skip             | "Skip to the end"
+  call_off         | "Call it off"
+  try_again        | "Try again"
+  next_order       | "Next order"
+  add_second       | "Add a second moon"
+  send_second      | "Send the second moon"
+  aim_second_again | "Aim the second moon again"
+  start_over       | "Start over"
 }
 
+live try_again = if game.is_second_moon { Move.aim_second_again } else { Move.try_again }
+
 live main_move = match game.phase {
-  :aiming => Move.send
+  :aiming => if game.is_second_moon { Move.send_second } else { Move.send }
   :flying => Move.skip
-  :finished => if game.is_filled { Move.next_order } else { Move.try_again }
+  :finished if game.can_add_moon => Move.add_second
+  :finished => if game.is_filled { Move.next_order } else { @try_again }
 }
 
 fn make(move: Move, event: PointerEvent) {
   // The buttons change their meaning when they're pressed, so a double click counts only once.
   if event.click_count > 1 { return }
   match move {
-    :send => game.send_moon()
+    :send | :send_second => game.send_moon()
     :skip => game.skip_to_end()
-    :call_off | :try_again => game.aim_again()
+    :call_off | :try_again | :aim_second_again => game.aim_again()
+    :add_second => game.add_second_moon()
+    :start_over => game.start_over()
     :next_order => game.choose(game.order.next_open(progress.filled) else :free_play)
   }
 
@@ -51,8 +63,11 @@ fn make(move: Move, event: PointerEvent) {
 // The main button is one element all the way through, so that it keeps the focus.
 view Buttons() {
   <footer>
-    if @main_move == :skip or @main_move == :next_order {
-      other = if @main_move == :skip { Move.call_off } else { Move.try_again }
+    if game.is_second_moon {
+      <button on.click={make(:start_over, event)}>{Move.start_over.label}</button>
+    }
+    if @main_move is :skip | :next_order | :add_second {
+      other = if @main_move == :skip { Move.call_off } else { @try_again }
       <button on.click={make(other, event)}>{other.label}</button>
     }
     <button id="main-move" class.primary={@main_move != :skip} on.click={make(@main_move, event)}>

@@ -59,6 +59,9 @@ view Thumbnail(portrait: Portrait) {
       {portrait.order.title}
       if portrait.order.is_filled_by(@census) { <span class="filled">" · filled"</span> }
     </small>
+    if portrait.second is some(second) {
+      <small>"{portrait.launch.moon.label}, then {second.moon.label}"</small>
+    }
   </button>
 }
 
@@ -113,7 +116,7 @@ fn download(portrait: Portrait) {
 }
 
 fn reuse(portrait: Portrait) {
-  game.set_up(portrait.order, portrait.launch)
+  game.set_up(portrait.order, portrait.launch, portrait.second)
   @on_show = none
   @is_album_open = false
 }

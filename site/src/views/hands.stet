@@ -21,7 +21,7 @@ pub live can_grab = game.phase != :aiming or @is_over_knob
 
 // Each phase begins with the page's own view, and with nothing held.
 task let_go {
-  restart on game.phase
+  restart on game.phase, game.is_second_moon
 
   @steered = none
   @grip = none

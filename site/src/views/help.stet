@@ -2,6 +2,7 @@
 import widgets/dialog
 import widgets/shortcuts { Command }
 import ../game
+import ../rules/flight { clearance_km }
 import ../rules/logbook { smallest_moonlet }
 import ../rules/moon { rock_count }
 import ./gallery
@@ -56,6 +57,9 @@ pub view Help() {
         <dt>"Escaped"</dt>
         <dd>"It went more than 400,000 km above the clouds."</dd>
       </dl>
+      <p>
+        "In free play and the last three orders, you can add a second moon to the sky that the first one left. It waits until no rock is within {clearance_km.with_commas()} km of its start, and then gets a week of its own."
+      </p>
       <p>
         "The same launch always gives the same result, but rubble is chaotic. If you've only just missed, a small nudge may be all that it takes."
       </p>

@@ -55,6 +55,10 @@ fn camera_goal() -> Camera {
     return camera.following(flight.rocks, game.hour)
   }
 
+  if game.is_second_moon and game.flight is some(flight) {
+    return camera.aiming_among(flight.rocks)
+  }
+
   camera.aiming
 }
 
@@ -68,6 +72,11 @@ fn paint(context: Pen, lens: Lens) {
 
   sky.paint_planet(context, lens, planet)
   if game.phase == :aiming {
+    if game.is_second_moon and game.flight is some(flight) {
+      stream.paint_rocks(context, lens, flight.rocks, game.specks, 0.0)
+      stream.mark_moonlets(context, lens, flight.rocks, game.specks, 0.0)
+    }
+
     @planned.paint(context, lens, @seconds_shown, @moon_angle)
   } else if game.flight is some(flight) {
     ahead = game.step_due * physics.step_time
@@ -99,7 +108,11 @@ pub view Stage() {
     <Verdict/>
     if game.phase == :aiming {
       <p class="tip">
-        "Pass close enough, and the tide will pull the moon into a ring. Drag the gold knobs to aim."
+        if game.is_second_moon {
+          "The sky stands still while you aim the second moon."
+        } else {
+          "Pass close enough, and the tide will pull the moon into a ring. Drag the gold knobs to aim."
+        }
       </p>
     } else {
       <div class="zoom">
@@ -121,6 +134,7 @@ fn sky_size() -> Vector {
 
 fn description() -> Text {
   match game.phase {
+    :aiming if game.is_second_moon => "{game.launch.moon.label}'s path past {game.order.planet.label}. The first moon left {words.tally(game.census)}."
     :aiming => "{game.launch.moon.label}'s path past {game.order.planet.label}"
     :flying => "{game.launch.moon.label} in flight round {game.order.planet.label}"
     :finished => words.caption(game.census)

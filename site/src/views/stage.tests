@@ -156,3 +156,17 @@ test "the keys move the sky in flight, zoom it, and hand the camera back" {
   wait(200ms)
   expect color_of(tab, view, clouds).r < 60
 }
+
+test "while a second moon is aimed, the first one's rocks are shown and stand still" {
+  set_time_limit(2m)
+  rocks = Flight.finished(Launch { moon: :lychee, height: 100, speed: 90, spin: -8 }).rocks
+  tab = open_page(address: "/?order=free_play&launch=lychee_100_90_-8")
+  send_and_skip(tab)
+  tab.click("Add a second moon")
+  view = camera.aiming_among(rocks)
+  for _ in 0..2 {
+    wait(4s)
+    expect rocks[200..210].all(rock => color_of(tab, view, rock.position).b > 150)
+    expect color_of(tab, view, rocks[200].position * 0.8).b < 100
+  }
+}

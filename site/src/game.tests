@@ -1,0 +1,93 @@
+import test_tabs { BrowserTab, css, role, wait }
+import ./helpers { album_size, open_page, send_and_skip, send_second, skip, tally }
+
+with test_tabs
+
+fn after_first_week(code: Str) -> BrowserTab {
+  tab = open_page(address: "/?order=free_play&launch={code}")
+  send_and_skip(tab)
+  tab
+}
+
+test "a second moon joins the first one's rocks, and each week gets a portrait" {
+  set_time_limit(4m)
+  tab = after_first_week("lychee_55_80_15")
+  expect tally(tab) == ["Ring 116", "Moonlet 1 162", "Fallen 1", "Escaped 81"]
+  expect tab.texts(css(".tally h3")) == ["All 360 rocks"]
+
+  tab.click("Add a second moon")
+  wait(2s)
+  send_second(tab, "pearl_100_140_0")
+  tab.click("Pause")
+  expect tab.texts(role(:timer)) == ["Day 1 of 7, 00:00"]
+  expect tab.texts(css(".tally h3")) == ["All 720 rocks"]
+  expect tally(tab) == ["Ring 116", "Moonlet 1 360", "Moonlet 2 162", "Fallen 1", "Escaped 81"]
+  expect tab.texts(css(".tally li small")).join(" ") == "116 0 0 360 162 0 1 0 81 0"
+  expect tab.texts(css(".sent p")) == [
+    "First: Lychee, passing at 55,000 km. 8.0 km/s, 1.5 turns a day forward.",
+    "Second: Pearl, passing at 100,000 km. 14.0 km/s, no spin.",
+    "The second moon didn't have to wait.",
+  ]
+
+  skip(tab)
+  expect tally(tab).last() == "Escaped 441"
+  expect tab.name_of(css(".tally li:last-child .bar"))
+    == "351 ice, 90 clay. 81 from the first moon, 360 from the second."
+  expect tab.texts(css(".desk footer button")) == ["Start over", "Aim the second moon again"]
+
+  wait(1s)
+  tab.reload()
+  tab.click("Album")
+  expect tab.texts(css(".album li small")) == ["Free Play", "Lychee, then Pearl", "Free Play"]
+  tab.click(css(".album li:first-child button"))
+  tab.click("Use this launch")
+  expect tab.is_checked("Lychee") and tab.value("Closest pass") == "55"
+  send_and_skip(tab)
+  tab.click("Add a second moon")
+  expect tab.is_checked("Pearl")
+  expect tab.texts(css(".reading")) == ["100,000 km", "14.0 km/s", "No spin"]
+}
+
+test "the page says how long a second moon waited, and a try that's called off changes nothing" {
+  set_time_limit(3m)
+  (code, waited) = each(("lychee_44_86_-12", "1 hour"), ("bonbon_78_81_4", "2 hours"))
+  tab = after_first_week(code)
+  tab.click("Add a second moon")
+  sky = tab.name_of(css("#sky")).cut('.').1 else ""
+  for _ in 0..2 {
+    tab.click("Send the second moon")
+    expect tab.texts(role(:timer)) == ["Day 1 of 7, 00:00"]
+    expect tab.texts(css(".verdict p"))
+      == ["The second moon waited {waited} for its start to clear."]
+    wait(1s)
+    tab.click("Call it off")
+    expect tab.name_of(css("#sky")).ends_with(sky) and sky.starts_with(" The first moon left")
+  }
+}
+
+test "starting over, or changing the order, empties the sky and brings back the first launch" {
+  set_time_limit(3m)
+  tab = after_first_week("lychee_100_90_-8")
+  tab.click("Add a second moon")
+
+  // Some of these rocks fall, and their flashes have to go with them.
+  send_second(tab, "pearl_5_70_0")
+  tab.click("Skip to the end")
+  wait(500ms)
+  expect not tally(tab).has("Fallen 0")
+  tab.click(each("Start over", role(:tab, "The Keepsake")))
+  expect tab.is_checked("Lychee") and tab.value("Closest pass") == "100"
+
+  tab.click("Send the moon")
+  wait(500ms)
+  expect tally(tab) == ["Ring 0", "Moonlet 1 360", "Fallen 0", "Escaped 0"]
+  expect album_size(tab) == 1
+}
+
+test "a one-moon order offers no second moon" {
+  set_time_limit(2m)
+  tab = open_page(address: "/?order=first_ring&launch=pearl_25_70_0")
+  send_and_skip(tab)
+  expect tab.texts(css(".outcome")) == ["Order filled"]
+  expect tab.texts(css(".desk footer button")) == ["Try again", "Next order"]
+}
