@@ -40,7 +40,8 @@ pub var specks: List<Speck> = []
 pub var hour = 0
 pub var hours_waited = 0
 pub live census = Census.of(@specks)
-pub live is_filled = @phase == :finished and @order.is_filled_by(@census)
+pub live has_result = @phase == :finished and @order.has_result(@is_second_moon)
+pub live is_filled = @has_result and @order.is_filled_by(@census)
 
 pub var portrait: Portrait? = none
 
@@ -83,6 +84,20 @@ pub fn set_up(chosen: Order, first: Launch, second: Launch?) {
   @first_launch = first
   @second_launch = second
   start_over()
+}
+
+// A hint's second launch only suits the sky that its first one leaves.
+pub live hint_starts_over =
+  @is_second_moon and @order.needs_second_moon() and @first_launch != @order.example()
+
+pub fn take_hint() {
+  if not @order.needs_second_moon() {
+    aim(@order.example())
+  } else if @is_second_moon and not @hint_starts_over {
+    @second_launch = @order.second_example()
+  } else {
+    set_up(@order, @order.example(), @order.second_example())
+  }
 }
 
 pub fn send_moon() {
@@ -176,6 +191,8 @@ fn take_due_steps() {
 
 fn finish() {
   @phase = :finished
+  @portrait = none
+  if not @has_result { return }
   taken = Portrait {
     order: @order,
     launch: @first_launch,

@@ -64,6 +64,7 @@ pub fn wish(wanted: Wish) -> Text {
     :moonlets => "{bound} {count.with_noun("moonlet", "moonlets")}"
     :moonlet_share(material) => "a moonlet that's {amount}% {material.name}"
     :largest_moonlet => "a moonlet of {amount} rocks"
+    :moonlet_blend => "a moonlet with {amount} rocks from each moon"
     :fallen => "{amount} rocks fallen"
     :escaped => "{amount} rocks escaped"
     :lost => "{amount} rocks fallen or escaped"

@@ -1,4 +1,5 @@
-// What the customers have ordered. An order is judged only by the census at the end of a flight.
+// What the customers have ordered. An order is judged only by the census at the end of its last
+// week.
 import json { Json }
 import ./census { Census }
 import ./launch { Launch }
@@ -16,6 +17,9 @@ pub table Order   | title: Str            | planet: Planet {
   stranger        | "Passing Stranger"    | :sorrel
   rainbow         | "A Bit of Everything" | :cinder
   salt_and_pepper | "Salt and Pepper"     | :marlin
+  silver_and_gold | "Silver and Gold"     | :damson
+  shepherd        | "The Shepherd"        | :clover
+  marble          | "The Marble"          | :garnet
   free_play       | "Free Play"           | :quince
 }
 
@@ -31,6 +35,9 @@ pub table Order.request(self) -> Str {
   :stranger        => "We've no room for a moon. Let it drop off some clean ice and be on its way."
   :rainbow         => "The committee couldn't agree on a color, so we'll have all four."
   :salt_and_pepper => "One white moonlet and one dark, with a ring to serve them on."
+  :silver_and_gold => "One of us wants silver and the other gold. Make it big enough for both."
+  :shepherd        => "Our ring will need looking after. Could you add a large moon to watch over it?"
+  :marble          => "Two moons swirled into one, please, and a little ring to roll it round."
   :free_play       => "Nobody has ordered anything. Throw whatever you like at Quince."
 }
 
@@ -66,6 +73,13 @@ pub table Order.wishes(self) -> List<Wish> {
     Wish(:moonlet_share(:ice), :at_least(80)),
     Wish(:moonlet_share(:iron), :at_least(50)),
   ]
+  :silver_and_gold => [
+    Wish(:ring_rocks, :at_least(400)),
+    Wish(:ring_share(:ice), :at_least(25)),
+    Wish(:ring_share(:sulfur), :at_least(25)),
+  ]
+  :shepherd        => [Wish(:ring_rocks, :at_least(300)), Wish(:largest_moonlet, :at_least(350))]
+  :marble          => [Wish(:ring_rocks, :at_least(40)), Wish(:moonlet_blend, :at_least(200))]
   :free_play       => []
 }
 
@@ -79,10 +93,13 @@ pub table Order.hint(self) -> Str {
   :stranger        => "Go as fast as you can. A forward spin slows the near side enough to leave it behind."
   :rainbow         => "The iron is at the very center, so the whole moon has to come apart."
   :salt_and_pepper => "Go slowly, so that the ice on the far side stays to make a moonlet of its own."
+  :silver_and_gold => "No one moon has enough. Break up an icy one, and then a golden one, both low and slow."
+  :shepherd        => "Make the ring first. Then send a dense moon wide of it, with a backward spin to keep it whole."
+  :marble          => "Keep both moons nearly whole with a backward spin, and put them in orbits that cross."
   :free_play       => "Try the same pass with a forward spin and then a backward one."
 }
 
-// A launch that fills the order, for a player who's stuck.
+// A launch that fills the order, for a player who's stuck. If it takes two, this is the first.
 pub table Order.example(self) -> Launch {
   :first_ring      => Launch { moon: :pearl, height: 25, speed: 70, spin: 0 }
   :keepsake        => Launch { moon: :pearl, height: 100, speed: 70, spin: 0 }
@@ -93,10 +110,32 @@ pub table Order.example(self) -> Launch {
   :stranger        => Launch { moon: :lychee, height: 50, speed: 140, spin: 15 }
   :rainbow         => Launch { moon: :gobstopper, height: 25, speed: 70, spin: 15 }
   :salt_and_pepper => Launch { moon: :lychee, height: 45, speed: 70, spin: 5 }
+  :silver_and_gold => Launch { moon: :pearl, height: 25, speed: 70, spin: 0 }
+  :shepherd        => Launch { moon: :pearl, height: 25, speed: 70, spin: 0 }
+  :marble          => Launch { moon: :pearl, height: 94, speed: 70, spin: -13 }
   :free_play       => Launch { moon: :gobstopper, height: 35, speed: 80, spin: 0 }
 }
 
-pub fn Order.allows_second_moon(self) -> Bool { self == :free_play }
+pub table Order.second_example(self) -> Launch? {
+  :silver_and_gold => Launch { moon: :apricot, height: 25, speed: 70, spin: 0 }
+  :shepherd        => Launch { moon: :apricot, height: 100, speed: 70, spin: -10 }
+  :marble          => Launch { moon: :lychee, height: 73, speed: 78, spin: 13 }
+  else             => none
+}
+
+pub fn Order.needs_second_moon(self) -> Bool { self is :silver_and_gold | :shepherd | :marble }
+pub fn Order.allows_second_moon(self) -> Bool { self == :free_play or @needs_second_moon() }
+
+// Whether a week with so many moons is one that the order judges, and takes a portrait of.
+pub fn Order.has_result(self, is_second_moon: Bool) -> Bool {
+  claim result == match self {
+    :free_play => true
+    :silver_and_gold | :shepherd | :marble => is_second_moon
+    else => not is_second_moon
+  }
+
+  if is_second_moon { @allows_second_moon() } else { not @needs_second_moon() }
+}
 
 // The orders that there are to fill.
 pub const commissions: List<Order> = Order.all.filter(order => order != :free_play)
@@ -133,6 +172,11 @@ spec fn Order.terms_are_met(self, census: Census) -> Bool {
     :salt_and_pepper => ring.total() >= 120
       and moonlets.any(it => it.has_share(:ice, 80))
       and moonlets.any(it => it.has_share(:iron, 50))
+    :silver_and_gold =>
+      ring.total() >= 400 and ring.has_share(:ice, 25) and ring.has_share(:sulfur, 25)
+    :shepherd => ring.total() >= 300 and moonlets.any(it => it.total() >= 350)
+    :marble =>
+      ring.total() >= 40 and moonlets.any(it => it.from(:first) >= 200 and it.from(:second) >= 200)
     :free_play => false
   }
 }

@@ -1,10 +1,20 @@
+import ../helpers { flown }
 import ./flight { Flight }
 import ./material { Mix }
 
 test "each order is filled by its example" {
+  set_time_limit(4m)
   order = each(commissions)
-  expect order.is_filled_by(Flight.finished(order.example()).census())
+  var flight = Flight.finished(order.example())
+  expect (order.second_example() is not none) == order.needs_second_moon()
+  if order.second_example() is some(second) {
+    flight = flown(flight.with_second(second) else panic("it wasn't sent"))
+  }
+
+  expect order.is_filled_by(flight.census())
 }
+
+expect Set.of(Order.all.map(order => order.planet)).size == 13
 
 fn with_moonlets(ring: Mix, moonlets: [Mix]) -> Census {
   Census { ring, moonlets: Map.of(moonlets, mix => (mix.total(), mix)) }
@@ -20,8 +30,23 @@ test "an icy ring with one dark moonlet means just that" {
   expect not Order.ice_and_ink.is_filled_by(with_moonlets(icy, [Mix { ice: 21, iron: 20 }]))
 }
 
+test "the Marble takes 200 rocks from each moon in the same moonlet, whatever others there are" {
+  (ring, marble) = (Mix { ice: 40 }, Mix { ice: 400, from_second: 200 })
+  expect Order.marble.is_filled_by(with_moonlets(ring, [marble]))
+  expect Order.marble.is_filled_by(with_moonlets(ring, [Mix { ice: 10 }, marble]))
+  expect not Order.marble.is_filled_by(with_moonlets(Mix { ice: 39 }, [marble]))
+  for moonlets in [
+    [Mix { ice: 500, from_second: 199 }, Mix { ice: 10, from_second: 10 }],
+    [Mix { ice: 500, from_second: 301 }, Mix { ice: 10 }],
+    [Mix { ice: 300 }, Mix { ice: 301, from_second: 301 }],
+  ] {
+    expect not Order.marble.is_filled_by(with_moonlets(ring, moonlets))
+  }
+}
+
 test "the next order is the first open one after this, going round to the start" {
   expect Order.first_ring.next_open([:first_ring, :keepsake]) == :beads
-  expect Order.salt_and_pepper.next_open([:first_ring]) == :keepsake
+  expect Order.salt_and_pepper.next_open([:first_ring]) == :silver_and_gold
+  expect Order.marble.next_open([:first_ring]) == :keepsake
   expect Order.beads.next_open(commissions) is none
 }

@@ -10,4 +10,7 @@ pub table Planet | label: Str | pale: Int | deep: Int {
   cinder         | "Cinder"   | 0xe4e1dc  | 0x62616e
   marlin         | "Marlin"   | 0xbfe6ff  | 0x2268b0
   quince         | "Quince"   | 0xfdf3c4  | 0xa89540
+  damson         | "Damson"   | 0xe9c4f0  | 0x6e2f7d
+  clover         | "Clover"   | 0xe4f7b0  | 0x5c8f2a
+  garnet         | "Garnet"   | 0xffc7c2  | 0x8f2438
 }

@@ -8,6 +8,7 @@ test "a portrait reads back as it was saved, but not with a rock changed, missin
   saved = json.encode(portrait)
   expect json.try_decode<Portrait>(saved) == portrait
   expect json.try_decode<Portrait>(saved.replace("clay", "iron")) is none
+  expect json.try_decode<Portrait>(saved.replace("beads", "marble")) is none
 
   last = json.encode(portrait.specks[rock_count - 1])
   expect saved.contains(",{last}")
@@ -32,6 +33,7 @@ test "a portrait of two moons names both, and is refused if a rock or a launch i
   for (good, bad) in [
     ("sulfur", "ice"),
     ("apricot", "lychee"),
+    ("free_play", "first_ring"),
     (`"origin":"second"`, `"origin":"first"`),
     (`"second":` + json.encode(launch_of("apricot_25_70_-5")) + ",", ""),
   ] {

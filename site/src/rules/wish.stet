@@ -2,7 +2,8 @@
 import ./census { Census }
 import ./material { Material }
 
-// Shares are percentages. A moonlet's share is that of the moonlet that has the highest.
+// Shares are percentages. A moonlet's share is that of the moonlet that has the highest. So is
+// `moonlet_blend`, which is how many rocks a moonlet has from the moon that gave it fewer.
 pub type Measure =
   | ring_rocks
   | ring_share(Material)
@@ -10,6 +11,7 @@ pub type Measure =
   | moonlets
   | moonlet_share(Material)
   | largest_moonlet
+  | moonlet_blend
   | fallen
   | escaped
   | lost
@@ -31,6 +33,8 @@ pub fn Measure.read(self, census: Census) -> Int {
     :moonlet_share(material) =>
       census.moonlets.values().map(mix => mix.percent(material)).max() else 0
     :largest_moonlet => census.moonlets.values().map(mix => mix.total()).max() else 0
+    :moonlet_blend =>
+      census.moonlets.values().map(mix => min(mix.from(:first), mix.from(:second))).max() else 0
     :fallen => census.fallen.total()
     :escaped => census.escaped.total()
     :lost => census.fallen.total() + census.escaped.total()
@@ -49,6 +53,9 @@ spec fn Measure.is_figure(self, census: Census, figure: Int) -> Bool {
       and (figure == 0 or moonlets.any(it => it.percent(material) == figure))
     :largest_moonlet => moonlets.all(it => it.total() <= figure)
       and (figure == 0 or moonlets.any(it => it.total() == figure))
+    :moonlet_blend => moonlets.all(it => it.from(:first) <= figure or it.from(:second) <= figure)
+      and (figure == 0
+        or moonlets.any(it => it.from(:first) >= figure and it.from(:second) >= figure))
     :fallen => figure == census.fallen.total()
     :escaped => figure == census.escaped.total()
     :lost => figure == census.fallen.total() + census.escaped.total()

@@ -7,8 +7,8 @@ test "each measure reads its own figure" {
     escaped: Mix { ice: 30 },
   }
 
-  census.moonlets[1] = Mix { ice: 5, iron: 15 }
-  census.moonlets[8] = Mix { ice: 63, iron: 40 }
+  census.moonlets[1] = Mix { ice: 5, iron: 15, from_second: 12 }
+  census.moonlets[8] = Mix { ice: 63, iron: 40, from_second: 3 }
   expect Measure.ring_rocks.read(census) == 200
   expect Measure.ring_share(:clay).read(census) == 13
   expect Measure.ring_rarest_share.read(census) == 11
@@ -16,6 +16,7 @@ test "each measure reads its own figure" {
   expect Measure.moonlet_share(:iron).read(census) == 75
   expect Measure.moonlet_share(:ice).read(census) == 61
   expect Measure.largest_moonlet.read(census) == 103
+  expect Measure.moonlet_blend.read(census) == 8
   expect [Measure.fallen, :escaped, :lost].map(measure => measure.read(census)) == [7, 30, 37]
 }
 

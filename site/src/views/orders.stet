@@ -41,6 +41,7 @@ pub view OrderCard(order: Order, census: Census?) {
         "No order"
       } else {
         "Order {Int(order) + 1} of {commissions.size}, from {order.planet.label}"
+        if order.needs_second_moon() { " · two moons" }
       }
     </p>
     <h2>{order.title}</h2>
@@ -59,8 +60,11 @@ pub view OrderCard(order: Order, census: Census?) {
 view WishRow(wish: Wish, census: Census?) {
   live is_met = census.map(it => wish.is_met(it))
 
-  <li class.met={@is_met == true} class.missed={@is_met == false and game.phase != :flying}>
-    if @is_met is some(met) and (met or game.phase != :flying) {
+  // A wish can't be missed until the order's last week is over.
+  live is_final = game.phase == :aiming or game.has_result
+
+  <li class.met={@is_met == true} class.missed={@is_met == false and @is_final}>
+    if @is_met is some(met) and (met or @is_final) {
       <span role="img" aria-label={if met { "Met" } else { "Not met" }}>
         <Icon name={if met { icons.circle_check } else { icons.circle_x }}/>
       </span>
@@ -82,7 +86,15 @@ view Hint(order: Order, has_tried: Bool) {
   if @is_open {
     <p class="hint">
       "{order.hint()} "
-      <button class="link" on.click={game.aim(order.example())}>"Set it up for me"</button>
+      <button class="link" on.click={game.take_hint()}>
+        if game.hint_starts_over {
+          "Start over, and set up both moons"
+        } else if order.needs_second_moon() {
+          "Set up both moons for me"
+        } else {
+          "Set it up for me"
+        }
+      </button>
     </p>
   }
 }

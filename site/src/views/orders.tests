@@ -1,5 +1,5 @@
 import test_tabs { BrowserTab, becomes_true, css, role, wait }
-import ../helpers { open_page, plan, send_and_skip }
+import ../helpers { album_size, open_page, plan, send_and_skip, send_second, skip, tally }
 import ../rules/flight { Flight }
 
 with test_tabs
@@ -121,6 +121,19 @@ test "each order's card lists just what README.md says that it asks for" {
         "A moonlet that's at least 50% iron",
       ],
     ),
+    (
+      "Silver and Gold",
+      [
+        "A ring of at least 400 rocks",
+        "A ring that's at least 25% ice",
+        "A ring that's at least 25% sulfur",
+      ],
+    ),
+    ("The Shepherd", ["A ring of at least 300 rocks", "A moonlet of at least 350 rocks"]),
+    (
+      "The Marble",
+      ["A ring of at least 40 rocks", "A moonlet with at least 200 rocks from each moon"],
+    ),
     ("Free play", []),
   ]
 
@@ -220,4 +233,81 @@ test "orders that an earlier version marked are still filled" {
   tab.store(:local, "progress", `{"filled":["meteors"]}`)
   tab.reload()
   expect tab.is_visible(role(:tab, "Shooting Stars, filled"))
+}
+
+test "a two-moon order isn't judged after its first week, or in the middle of its second" {
+  set_time_limit(3m)
+
+  // An earlier flight's portrait mustn't be offered as this one's.
+  tab = open_page(address: "/?order=free_play&launch=pearl_100_140_0")
+  send_and_skip(tab)
+  tab.click(role(:tab, "The Shepherd"))
+  plan(tab, "Pearl", 25, 70, 0)
+  send_and_skip(tab)
+  expect tally(tab) == ["Ring 302", "Moonlet 1 34", "Moonlet 2 14", "Fallen 5", "Escaped 5"]
+  expect tab.texts(css(".verdict p"))
+    == ["The first week is over. This order is judged after the second."]
+  expect tab.count(css(".missed, .see")) == 0 and album_size(tab) == 1
+
+  tab.click("Add a second moon")
+  expect tab.count(css(".wishes b")) == 0
+  send_second(tab, "apricot_100_70_-10")
+  tab.click("Pause")
+  expect tab.texts(css(".wishes b")) == ["302", "360"]
+  expect tab.count(css(".stamp.filled, .outcome")) == 0
+
+  tab.click("Start over")
+  wait(1s)
+  expect tab.count(css(".stamp.filled")) == 0 and album_size(tab) == 1
+}
+
+test "a hint sets up both launches, and fills the last order for a player who had the old nine" {
+  set_time_limit(4m)
+  tab = open_page()
+  old_nine = `"first_ring","keepsake","beads","ice_and_ink","meteors","gold_band","stranger",`
+    + `"rainbow","salt_and_pepper"`
+  tab.store(:local, "progress", `{"filled":[` + old_nine + "]}")
+  tab.reload()
+  expect tab.texts(css(".orders .sr-only")).filter(name => not name.ends_with("filled"))
+    == ["Silver and Gold", "The Shepherd", "The Marble"]
+
+  for name in ["silver_and_gold", "shepherd"] {
+    tab.store_file("filled/{name}", "\"{name}\"".bytes)
+  }
+
+  tab.click(role(:tab, "The Marble"))
+  tab.click("Hint")
+  tab.click("Set up both moons for me")
+  send_and_skip(tab)
+  tab.click("Add a second moon")
+  expect tab.is_checked("Lychee") and tab.value("Closest pass") == "73"
+  tab.click("Send the second moon")
+  skip(tab)
+  expect tab.texts(css(".outcome")) == ["Order filled. That's all twelve!"]
+  expect tab.texts(css(".desk footer button"))
+    == ["Start over", "Aim the second moon again", "Next order"]
+
+  wait(1s)
+  tab.reload()
+  expect tab.count(css(".stamp.filled")) == 12
+  tab.click("Album")
+  expect tab.texts(css(".album li small")) == ["The Marble · filled", "Pearl, then Lychee"]
+}
+
+test "a hint for the second moon keeps the sky only if the hint's first launch left it" {
+  set_time_limit(3m)
+  tab = open_page(address: "/?order=shepherd&launch=pearl_100_140_0")
+  send_and_skip(tab)
+  tab.click("Add a second moon")
+  tab.click("Hint")
+  tab.click("Start over, and set up both moons")
+  expect tab.value("Closest pass") == "25"
+
+  send_and_skip(tab)
+  tab.click("Add a second moon")
+  plan(tab, "Bonbon", 50, 90, 3)
+  tab.click("Hint")
+  tab.click("Set up both moons for me")
+  expect tab.is_visible("Send the second moon") and tab.is_checked("Apricot")
+  expect tab.texts(css(".reading")) == ["100,000 km", "7.0 km/s", "1.0 turns a day backward"]
 }
