@@ -1,5 +1,5 @@
-import test_tabs { css, role }
-import ./helpers { open_page, plan, send_and_skip, tally }
+import test_tabs { css, role, wait }
+import ./helpers { album_size, open_page, plan, send_and_skip, send_second, skip, tally }
 
 with test_tabs
 
@@ -53,6 +53,79 @@ test "a link that's cut short or has lost a character says so, and a whole one d
 }
 
 test "an address that has no link in it, or only a launch, isn't called damaged" {
-  tab = open_page(address: each("/", "/?from=a_friend", "/?launch=pearl_25_70_0"))
+  tab = open_page(
+    address: each("/", "/?from=a_friend", "/?launch=pearl_25_70_0", "/?launch=pearl_25_70_0&s=20&")
+  )
   expect not tab.has_text(css("body"), "damaged")
+}
+
+test "the same two launches give the same result, whatever was tried before, and from a link" {
+  set_time_limit(8m)
+  tab = open_page(address: "/?order=free_play&launch=pearl_25_70_0")
+  send_and_skip(tab)
+  tab.click("Add a second moon")
+  var results = List<List<Text>>()
+  for code in ["apricot_25_70_0", "bonbon_5_140_0", "apricot_25_70_0"] {
+    if not results.is_empty() { tab.click("Aim the second moon again") }
+    wait(1s * results.size)
+    send_second(tab, code)
+    skip(tab)
+    results.push(tally(tab))
+  }
+
+  expect results[2] == results[0] and results[1] != results[0]
+  tab.click("See the portrait")
+  tab.click("Copy link")
+  (_, query) = (tab.copied() else "").cut('?')
+  expect query == "order=free_play&launch=pearl_25_70_0&second=apricot_25_70_0"
+
+  tab.visit("/?{query else ""}")
+  send_and_skip(tab)
+  tab.click("Add a second moon")
+  tab.click("Send the second moon")
+  skip(tab)
+  expect tally(tab) == results[0] and album_size(tab) == 3
+}
+
+const second_is_damaged = "That link's second launch is damaged, so only its first is set up."
+
+test "a link whose second launch is damaged says so, and sets up the first for its order" {
+  (order, title) = each(("free_play", "Free Play"), ("first_ring", "A First Ring"))
+  tab = open_page(address: "/?order={order}&launch=pearl_25_70_0&second=apricot_4_70_0")
+  expect tab.is_visible(second_is_damaged)
+  expect tab.texts(css("h2")) == [title] and tab.value("Closest pass") == "25"
+}
+
+test "a link says so wherever its second launch is cut short or has lost a character" {
+  set_time_limit(5m)
+  (first, second) = ("/?order=marble&launch=pearl_25_70_0&", "second=pearl_5_70_0")
+  tab = open_page(address: first + second)
+  expect not tab.has_text(css("body"), "damaged") and tab.texts(css("h2")) == ["The Marble"]
+
+  var unnoticed = List<Text>()
+  for at in 0..second.size {
+    for damaged in ["{second[..max(1, at)]}", second[..at] + second[at + 1..]] {
+      tab.visit(first + damaged)
+      if not tab.is_visible(second_is_damaged) { unnoticed.push(damaged) }
+    }
+  }
+
+  expect unnoticed == []
+  tab.visit("/?{second}")
+  expect tab.is_visible("That link is damaged, so its launch couldn't be set up.")
+}
+
+test "a link with a second launch and a one-moon order opens in free play, and marks no order" {
+  set_time_limit(4m)
+  tab = open_page(address: "/?order=first_ring&launch=pearl_25_70_0&second=apricot_25_70_0")
+  expect tab.is_visible("A First Ring takes one moon, so that link has opened in free play.")
+  expect tab.texts(css("h2")) == ["Free Play"]
+
+  send_and_skip(tab)
+  tab.click("Add a second moon")
+  expect tab.is_checked("Apricot")
+  tab.click("Send the second moon")
+  skip(tab)
+  expect tab.texts(css(".outcome")) == ["Another week later"]
+  expect tab.count(css(".stamp.filled")) == 0
 }
