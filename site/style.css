@@ -69,7 +69,7 @@ main { display: grid; grid-template: "desk stage" minmax(0, 1fr) / min(23rem, 46
 
 @media (max-width: 800px) and (orientation: portrait) {
   .observatory { height: auto }
-  .observatory > header { flex-wrap: wrap; gap: 0.1rem 0; padding: 0.4rem 0.5rem 0.4rem 0.75rem }
+  .observatory > header { flex-wrap: wrap; gap: 0; padding: 0.15rem 0.5rem 0.2rem 0.75rem }
   .observatory > header > [role="tablist"] { order: 1; width: 100% }
   h1 { font-size: 1.25rem }
   main { grid-template: "stage" auto "desk" auto / minmax(0, 1fr) }

@@ -77,6 +77,64 @@ test "the page fits a phone, with the sky and the main button both in view" {
   expect not tab.overflows_horizontally(css("html"))
 }
 
+// Whether the target is wholly on a phone's first screen, and clear of the buttons at its foot.
+fn is_in_view(tab: BrowserTab, target: Str) -> Bool {
+  fold = tab.bounding_box(css(".desk footer")).y
+  boxes = tab.bounding_boxes(target)
+  not boxes.is_empty()
+    and fold < 700.0
+    and boxes.all(
+      box => box.x >= 0.0
+        and box.x + box.width <= 390.0
+        and box.y >= 0.0
+        and box.y + box.height <= fold
+    )
+}
+
+const first_screen = css("[role=tab], #sky, .wishes li, .moons label, [aria-label='Closest pass']")
+
+test "a phone shows all the orders, the moons and a slider without scrolling, for every order" {
+  set_time_limit(2m)
+  tab = open_page()
+  tab.resize(390, 700)
+  tabs = tab.bounding_boxes(css("[role=tab]"))
+  expect tabs.size == 13 and tabs.all(box => box.width >= 44.0 and box.height >= 36.0)
+  for number in 1..=13 {
+    tab.click(css("[role=tab]:nth-child({number})"))
+    expect is_in_view(tab, first_screen) and not tab.overflows_horizontally(css("html"))
+  }
+}
+
+test "a phone shows a second moon's controls, and its portrait's small print in large" {
+  set_time_limit(3m)
+  tab = open_page(
+    address: "/?order=silver_and_gold&launch=lychee_100_90_-8&second=pearl_100_140_15"
+  )
+  tab.resize(390, 700)
+  send_and_skip(tab)
+  tab.click("Add a second moon")
+  expect is_in_view(tab, first_screen)
+
+  tab.click("Send the second moon")
+  expect not tab.overflows_horizontally(css("html"))
+  skip(tab)
+  tab.click("See the portrait")
+  expect tab.texts(css(".plate p")) == [
+    "0 in the ring, 361 in moonlets, 0 fallen, 359 escaped",
+    "First: Lychee, passing at 100,000 km. 9.0 km/s, 0.8 turns a day backward.",
+    "Second: Pearl, passing at 100,000 km. 14.0 km/s, 1.5 turns a day forward.",
+  ]
+
+  for box in tab.bounding_boxes(css(".plate p, .actions button")) {
+    expect box.height >= 20.0 and box.x + box.width <= 390.0 and box.y + box.height <= 700.0
+  }
+
+  // The last try's figures are on the card now.
+  tab.click("Close the portrait")
+  tab.click("Aim the second moon again")
+  expect tab.texts(css(".wishes b")) == ["0", "0%", "0%"] and is_in_view(tab, first_screen)
+}
+
 test "the keyboard can find out what a moonlet is made of" {
   set_time_limit(2m)
   tab = open_page()

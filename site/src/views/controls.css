@@ -30,3 +30,10 @@
 .slider small { margin-top: -0.15rem; color: var(--faint); font-size: 0.72rem; line-height: 1.2 }
 .slider small:last-child, .reading { text-align: right }
 .reading { color: var(--gold); font-variant-numeric: tabular-nums }
+
+/* On a phone, the sliders come straight after the moons. */
+@media (max-width: 800px) and (orientation: portrait) {
+  .moons label { gap: 0; padding: 0.2rem 0 0 }
+  .moons canvas { width: 2.5rem; height: 2.5rem }
+  .layers { order: 1; margin-top: 0.3rem }
+}

@@ -15,4 +15,15 @@ li small { color: var(--faint) }
 
 .framed { width: min(62rem, 96vw, (100dvh - 8rem) * 1.5); max-width: none; padding: 0; background: var(--panel) }
 .framed canvas { display: block; width: 100%; margin: 0 }
+.plate { display: none; margin: 0; padding: 0.75rem 0.75rem 0 }
+.plate p { color: var(--ink); font-size: 0.95rem }
+#launches p { margin-top: 0.25rem; color: var(--faint) }
 .actions { display: flex; flex-wrap: wrap; gap: 0.5rem; margin: 0; padding: 0.75rem }
+
+/* The picture's own small print can't be read at this size, so it's given again below. */
+@media (max-width: 800px), (max-height: 500px) { .plate { display: block } }
+
+@media (max-height: 500px) {
+  .framed { width: min(62rem, 96vw) }
+  .framed canvas { height: calc(100dvh - 13rem); object-fit: contain }
+}

@@ -82,8 +82,15 @@ view Framed(portrait: Portrait) {
       height="1200"
       role="img"
       aria-label="{words.caption(@census)}. {words.tally(@census)}."
+      aria-describedby="launches"
       on.mount={plate.paint(element, portrait, true)}
     ></canvas>
+    <div class="plate">
+      <p>{words.tally(@census)}</p>
+      <div id="launches">
+        for line in words.launches(portrait.launch, portrait.second) { <p>{line}</p> }
+      </div>
+    </div>
     <div class="actions">
       <button class="primary" on.click={await download(portrait)}>
         <Icon name={icons.download}/>"Save picture"

@@ -1,4 +1,4 @@
-.orders { display: flex; gap: 2px; margin: 0; padding: 2px; border: 0; box-shadow: none; overflow-x: auto }
+.orders { display: flex; flex-wrap: wrap; gap: 2px; margin: 0; padding: 2px; border: 0; box-shadow: none }
 .orders :global([role="tab"]) { position: relative; min-height: 0; margin: 0; padding: 2px; border: 0; box-shadow: none }
 
 .stamp {
@@ -36,4 +36,20 @@ h2 { font: 1.65rem / 1.15 var(--font-heading) }
   .orders :global([role="tab"]) { padding: 4px 1px }
   .stamp { min-width: 1.75rem; height: 1.75rem }
   .stamp.wide { padding: 0 0.5rem; font-size: 0.8rem }
+}
+
+@media (max-width: 800px) and (orientation: portrait) {
+  /* Every order is in view, in two rows. */
+  .orders { display: grid; grid-template-columns: repeat(7, 1fr); padding: 0 }
+  .orders :global([role="tab"]) { display: block; min-width: 0; padding: 3px }
+  .orders :global([role="tab"]:last-child) { grid-column: span 2 }
+  .stamp { height: 1.9rem }
+
+  /* The card is tighter, to leave room for the moons and a slider. */
+  .order { gap: 0; padding-bottom: 0.3rem }
+  .from { line-height: 1.3 }
+  h2 { font-size: 1.3rem }
+  .request { font-size: 0.9rem; line-height: 1.2 }
+  .wishes { margin-top: 0.15rem }
+  .wishes li { line-height: 1.35 }
 }

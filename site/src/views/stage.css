@@ -9,6 +9,7 @@ canvas:focus-visible { outline: 2px solid var(--gold); outline-offset: -2px }
 @media (max-width: 800px) and (orientation: portrait) {
   /* The sky stays in view while the controls scroll under it. */
   .stage { position: sticky; top: 0; z-index: 1; height: min(84vw, 42dvh); border-bottom: 1px solid var(--rule) }
-  .tip { top: 0.5rem; font-size: 0.85rem }
+  .stage.aiming { height: min(84vw, 30dvh) }
+  .tip { inset: 0.3rem 0.5rem auto; font-size: 0.85rem; line-height: 1.15 }
   .zoom { bottom: 2.75rem }
 }

@@ -90,7 +90,7 @@ fn paint(context: Pen, lens: Lens) {
 }
 
 pub view Stage() {
-  <section class="stage" aria-label="The sky">
+  <section class="stage" class.aiming={game.phase == :aiming} aria-label="The sky">
     <canvas
       id="sky"
       class.grab={hands.can_grab}
