@@ -2,6 +2,7 @@
 // show it, with each rock's light spread all the way round its orbit.
 import ../rules/census { Speck }
 import ../rules/material { Material }
+import ../rules/moon { rock_count }
 import ../rules/physics { edge }
 import ../rules/vector { Vector }
 import ./camera { Camera }
@@ -85,7 +86,9 @@ pub fn Still.camera(self) -> Camera {
   ring = @bodies.filter(body => not body.is_moonlet()).map(body => body.center.length()).sorted()
   var reach = max(2.8, ring.get(ring.size * 3 / 4) else 0.0)
   for body in @bodies {
-    if body.is_moonlet() { reach = max(reach, body.center.length()) }
+    // The margin below has room for a moonlet as large as one moon.
+    extra = if body.members.size > rock_count { 0.3 } else { 0.0 }
+    if body.is_moonlet() { reach = max(reach, body.center.length() + extra) }
   }
 
   Camera { extent: Vector { x: reach + 0.55, y: reach * 0.45 + 0.9 }, tilt: 1.0 }

@@ -105,3 +105,9 @@ test "a portrait waits for moonlets in nearly the same orbit to part" {
     Lump { height: 96, bearing: 242, size: 191 },
   ]))
 }
+
+test "the camera leaves room for a moonlet that's made of two moons" {
+  // The tide stretches such a moonlet to about this length.
+  moonlet = List.filled_by(720, i => speck_at(2.9 + 1.2 * F64(i) / 719.0, 0.0, :ice, :moonlet(0)))
+  expect Still.of(moonlet).camera().extent.x > 3.5 + 0.6 * 1.35
+}
