@@ -1,6 +1,6 @@
 // A moon's week, from its launch to its portrait. A second moon's week carries on from the first's.
 import ./census { Census, Speck }
-import ./clumps
+import ./clumps { Sighting }
 import ./launch { Launch, material_at, origin_at, rocks_sent, start, steps_per_hour }
 import ./logbook { Logbook }
 import ./material { Material }
@@ -110,6 +110,8 @@ pub fn Flight.with_second(self, second: Launch) -> Flight? {
     }
   }
 
+  claim if result is some(next) { @is_carried_on(next.logbook, next.hours_waited) }
+
   // It starts as one moonlet, and not on top of an old rock.
   claim if result is some(next) {
     every i in 0..rock_count {
@@ -119,8 +121,26 @@ pub fn Flight.with_second(self, second: Launch) -> Flight? {
 
   var rocks = copy @rocks, logbook = copy @logbook, hours_waited = 0
   while not is_start_clear(rocks) {
+    invariant 0 <= hours_waited <= longest_wait and is_up_to_date(logbook, rocks)
+    invariant identical(rocks_left(hours_waited, @launch), some(rocks))
+    invariant every hour in 0..hours_waited { not is_clear_after(hour, @launch) }
+    invariant hours_waited > 0 or (identical(rocks, @rocks) and identical(logbook, @logbook))
+    invariant hours_waited == 0 or not is_start_clear(@rocks)
+    invariant rocks.size == rock_count
+      and every i, rock in rocks { rock.material == @rocks[i].material }
+    invariant @is_carried_on(logbook, hours_waited)
+
     if hours_waited == longest_wait { return none }
-    for _ in 0..steps_per_hour { rocks = physics.after_step(rocks) }
+    for step in 0..steps_per_hour {
+      invariant identical(
+        rocks_after(last_step + hours_waited * steps_per_hour + step, @launch),
+        some(rocks),
+      )
+      invariant rocks.size == rock_count
+        and every i, rock in rocks { rock.material == @rocks[i].material }
+
+      rocks = physics.after_step(rocks)
+    }
 
     logbook.record(clumps.look(rocks))
     hours_waited += 1
@@ -129,6 +149,27 @@ pub fn Flight.with_second(self, second: Launch) -> Flight? {
   logbook.add_moon(rock_count)
   Flight { launch: @launch, second, hours_waited, rocks: rocks + second.rocks(), steps: 0, logbook }
 }
+
+// The later logbook has the first moon's rocks as this one does, with one more look at the real
+// rocks for each hour of the wait.
+spec fn Flight.is_carried_on(self, later: Logbook, hours: Int) -> Bool {
+  0 <= hours and later.tracks.size >= @rocks.size and every i, track in @logbook.tracks {
+    every look in 0..25 {
+      if look + hours < 25 {
+        later.tracks[i][look] == track[look + hours]
+      } else {
+        seen_after(look + hours - 24, @launch) is some(seen)
+          and seen.get(i) == later.tracks[i][look]
+      }
+    }
+  }
+}
+
+spec fn seen_after(hours: Int, launch: Launch) -> List<Sighting>? {
+  looked_at(try rocks_left(hours, launch))
+}
+
+fn looked_at(rocks: List<Rock>) -> List<Sighting>? { clumps.look(rocks) }
 
 fn is_start_clear(rocks: [Rock]) -> Bool { not rocks.any(rock => is_in_the_way(rock)) }
 
