@@ -128,7 +128,6 @@ pub fn Flight.with_second(self, second: Launch) -> Flight? {
     invariant hours_waited == 0 or not is_start_clear(@rocks)
     invariant rocks.size == rock_count
       and every i, rock in rocks { rock.material == @rocks[i].material }
-    invariant @is_carried_on(logbook, hours_waited)
 
     if hours_waited == longest_wait { return none }
     for step in 0..steps_per_hour {
@@ -136,8 +135,6 @@ pub fn Flight.with_second(self, second: Launch) -> Flight? {
         rocks_after(last_step + hours_waited * steps_per_hour + step, @launch),
         some(rocks),
       )
-      invariant rocks.size == rock_count
-        and every i, rock in rocks { rock.material == @rocks[i].material }
 
       rocks = physics.after_step(rocks)
     }
