@@ -170,6 +170,30 @@ test "Tab reaches all that the pointer can press, drag or get a tip from, in eve
   expect stops(tab) == tab.count(css(for_the_pointer))
 }
 
+test "the keyboard reaches everything for a second moon too, and R aims it again" {
+  set_time_limit(3m)
+  tab = open_page(address: "/?launch=pearl_100_140_0")
+  send_and_skip(tab)
+  expect stops(tab) == tab.count(css(for_the_pointer))
+  tab.press("enter")
+  expect stops(tab) == tab.count(css(for_the_pointer)) and tab.is_focused("Send the second moon")
+  tab.press("s")
+  tab.press("p")
+  expect stops(tab) == tab.count(css(for_the_pointer)) and tally(tab).last() == "Escaped 360"
+  tab.press("r")
+  expect tab.is_visible("Send the second moon")
+}
+
+test "clicking at random never breaks a second moon's flight" {
+  set_time_limit(4m)
+  tab = open_page(address: "/?order=shepherd&launch=pearl_100_140_0")
+  send_and_skip(tab)
+  tab.click("Add a second moon")
+  tab.click("Send the second moon")
+  tab.set_frame_rate(2)
+  tab.run_random_steps(30)
+}
+
 test "clicking at random never breaks the page" {
   set_time_limit(3m)
   tab = open_page()

@@ -74,6 +74,21 @@ test "dragging the knobs sets the pass and the speed, within their limits" {
   expect readings(tab) == ["25,000 km", "10.5 km/s"]
 }
 
+test "the knobs aim a second moon, and leave the first launch as it was" {
+  set_time_limit(2m)
+  tab = open_page(address: "/?launch=pearl_100_140_0")
+  send_and_skip(tab)
+  tab.click("Add a second moon")
+  wait(4s)
+  point_at(tab, Vector { x: 3.0 })
+  tab.pointer_down()
+  point_at(tab, Vector { x: 1.5 })
+  tab.pointer_up()
+  expect readings(tab) == ["25,000 km", "14.0 km/s"]
+  tab.click("Start over")
+  expect readings(tab) == ["100,000 km", "14.0 km/s"]
+}
+
 test "a drag in empty sky changes nothing, and one that's interrupted is undone" {
   tab = open_blank_tab()
   tab.add_touch_screen()
