@@ -56,7 +56,7 @@ Each figure is the least that will do, unless it says otherwise, so The Marble a
 - **A moonlet** is made of one or more groups, each of 10 or more rocks that have been in one clump at every hourly look for the last 24 hours. Two moonlets that meet are counted as one at once, since the player sees one body, so not all of a moonlet's rocks need have been together for a day. In `bonbon_87_77_12`, the moonlet of 27 is parts of 10 and 17 that were apart three hours before the end. The moon counts as having been whole before its launch. One that survives is a large moonlet, and a piece of 10 or more rocks that breaks off it is a moonlet at once.
 - **The ring** is every other rock that's still aloft, including a far straggler, and a loose one that has only just joined a moonlet.
 - **A rock has fallen** when its center goes below the clouds, and **escaped** when it's 400,000 km above them. Neither comes back.
-- **An order** is judged at the end of the week, and percentages are rounded down. Changing to another order calls off a flight. A filled order stays filled, even if its portrait is deleted or the browser crashes.
+- **An order** is judged at the end of its last week, and percentages are rounded down. Changing to another order calls off a flight. A filled order stays filled, even if its portrait is deleted or the browser crashes.
 - **A portrait** is a long exposure. It spreads each ring rock's light round its orbit, enlarges the moonlets by about a third, and turns them along their orbits to get them clear of the planet and of each other. None of that changes a count.
 - **A link** that's damaged says so. If only its order is damaged, its launch is still set up, in free play. So is a launch that names no order.
 
