@@ -4,7 +4,7 @@ Send a loose rubble moon close past a planet, and let the tides pull it into the
 
 Pick one of twelve orders, or free play. Choose a moon, and set its closest pass, speed and spin with the sliders or by dragging the gold knobs. Then send it, and watch 360 rocks for a week, which takes about 35 seconds. You can pause, change the pace, pan, zoom or skip to the end. Each order has a hint, which can also set up a launch that fills it. Press `?` for the keys.
 
-In free play and the last three orders, you can then add a second moon to the sky that the first one left.
+In free play and the last three orders, you can then add a second moon to the sky that the first one left, and choose the hour at which it leaves.
 
 Every result gets a portrait, which goes in an album in your browser. You can save one as a picture, or copy a link that sets up the same flight for a friend.
 
@@ -14,6 +14,10 @@ It's written in Stet, whose pages are experimental. It has only been tried in Ch
     stet prove --thorough             # proves the claims
     stet test --thorough --scripts    # runs the tests, which need Chromium
     stet release                      # writes the site to site/dist
+
+## A question for the owner
+
+**What if rocks are in the way at the hour that the player chose?** For now, the moon still waits for its start to clear, so it can leave later than its delay says. The wait's 24 hours are counted from the end of the delay.
 
 ## Settled by the owner
 
@@ -42,13 +46,15 @@ Each figure is the least that will do, unless it says otherwise, so The Marble a
 ## A second moon
 
 - **It's aimed** with the usual controls while the sky stands still, and starts where the first did. There's no third.
-- **It waits** if any aloft rock's center is within 25,000 km of that point. The sky runs on, a whole hour at a time, until none is. Those hours pass at once, and the page says how many there were. If 24 aren't enough, the page says so, nothing is sent, and the sky stays as the first week left it.
-- **It gets a full week,** in which all the rocks pull on and hit each other alike, however fast they meet.
-- **The tally** has 720 rocks from its start, and each row says how many came from each moon. The hourly looks go on through the wait, and the launch neither makes nor ends a moonlet among the old rocks. The second moon counts as having been whole before its start.
+- **It can be delayed** by 0 to 24 whole hours from the end of the first week, with a slider that the first moon doesn't have. The sky shows the first moon's rocks as they'll be at that hour, with their moonlets marked and a line of their counts. Those hours pass at once. The launch's words then end with its delay, as in "Delayed 3 hours."
+- **The delay is part of the second launch.** It begins at 0, and stays where it's put, as the other sliders do. A two-moon order's hint puts it back to 0, and free play's hint leaves it alone.
+- **It waits** if, when its delay is over, any aloft rock's center is within 25,000 km of its start. The sky runs on, a whole hour at a time, until none is. Those hours pass at once too, and the page says how many there were, not counting the delay. If 24 aren't enough, the page says so, nothing is sent, and the sky stays as it was shown.
+- **It gets a full week,** whatever its delay and its wait, in which all the rocks pull on and hit each other alike, however fast they meet.
+- **The tally** has 720 rocks from its start, and each row says how many came from each moon. The hourly looks go on through the delay and the wait, and the launch neither makes nor ends a moonlet among the old rocks. The second moon counts as having been whole before its start.
 - **Afterward, or in flight,** you can aim it again from the same sky, or start over. Starting over keeps both launches in the controls.
 - **A two-moon order** is judged only when the second week ends, and its first week gets no verdict or portrait. Its hint sets up both launches, and starts over if the sky was left by another first launch.
-- **Each pair of launches** gets its own portrait, which names both. In free play, so does the first week.
-- **A link** adds `&second=` and the second launch. It, and "Use this launch", set up both, and the second is in the controls when you add it. If the second is damaged, the page says so, and sets up the first for the link's order. A link that has a good second launch and a one-moon order opens in free play, and says so.
+- **Each pair of launches** gets its own portrait, which names both, and another delay makes another pair. In free play, the first week gets one too.
+- **A link** adds `&second=` and the second launch, which ends with its delay if it has one, as in `lychee_73_78_13_3h`. Older links and portraits have no delay. A link, and "Use this launch", set up both, and the second is in the controls when you add it. If the second or its delay is damaged, the page says so, and sets up the first for the link's order. A link that has a good second launch and a one-moon order opens in free play, and says so.
 
 ## What the brief left open
 
