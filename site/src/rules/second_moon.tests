@@ -95,3 +95,15 @@ test "the moonlet rule runs on through the wait and the launch" {
     looks.push(clumps.look(second.rocks))
   }
 }
+
+// Rubble is chaotic, so the least change to any step would show in this sum.
+fn fingerprint(first: Str, second: Str) -> F64 {
+  flown(second_start(first, second)).rocks.sum(rock => rock.position.x + rock.position.y)
+}
+
+// These are from before there were delays, and the second of them waits 2 hours.
+test "with no delay, a two-moon flight ends just where it always has" {
+  set_time_limit(4m)
+  expect fingerprint("pearl_25_70_0", "apricot_25_70_0") == -45.06265118024062
+  expect fingerprint("bonbon_78_81_4", "pearl_45_75_10") == 505.16638886664583
+}
