@@ -1,5 +1,5 @@
 import test_tabs { BrowserTab, css, role, wait }
-import ./helpers { album_size, open_page, send_and_skip, send_second, skip, tally }
+import ./helpers { album_size, labels_fit, open_page, send_and_skip, send_second, skip, tally }
 
 with test_tabs
 
@@ -34,6 +34,7 @@ test "a second moon joins the first one's rocks, and each week gets a portrait" 
   expect tab.name_of(css(".tally li:last-child .bar"))
     == "351 ice, 90 clay. 81 from the first moon, 360 from the second."
   expect tab.texts(css(".desk footer button")) == ["Start over", "Aim the second moon again"]
+  expect labels_fit(tab)
 
   wait(1s)
   tab.reload()

@@ -70,3 +70,14 @@ pub fn album_size(tab: BrowserTab) -> Int {
   tab.click("Close the album")
   size
 }
+
+// Whether each button at the foot of the desk has its label on one line, on a desktop and a phone.
+pub fn labels_fit(tab: BrowserTab) -> Bool {
+  [(390, 700), (1100, 800)].all(((width, height)) => {
+    tab.resize(width, height)
+    labels = tab.bounding_boxes(css(".desk footer button span"))
+    not labels.is_empty()
+      and labels.all(label => label.height < 20.0)
+      and not tab.overflows_horizontally(css(".desk footer"))
+  })
+}

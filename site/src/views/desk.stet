@@ -33,6 +33,7 @@ table Move         | label: Str {
   add_second       | "Add a second moon"
   send_second      | "Send the second moon"
   aim_second_again | "Aim the second moon again"
+  aim_again        | "Aim again"
   start_over       | "Start over"
 }
 
@@ -45,13 +46,21 @@ live main_move = match game.phase {
   :finished => if game.is_filled { Move.next_order } else { @try_again }
 }
 
+// Three buttons only have room for short labels.
+live other_move = match @main_move {
+  :skip => some(Move.call_off)
+  :next_order if game.is_second_moon => some(Move.aim_again)
+  :next_order | :add_second => some(@try_again)
+  else => none
+}
+
 fn make(move: Move, event: PointerEvent) {
   // The buttons change their meaning when they're pressed, so a double click counts only once.
   if event.click_count > 1 { return }
   match move {
     :send | :send_second => game.send_moon()
     :skip => game.skip_to_end()
-    :call_off | :try_again | :aim_second_again => game.aim_again()
+    :call_off | :try_again | :aim_second_again | :aim_again => game.aim_again()
     :add_second => game.add_second_moon()
     :start_over => game.start_over()
     :next_order => game.choose(game.order.next_open(progress.filled) else :free_play)
@@ -64,14 +73,13 @@ fn make(move: Move, event: PointerEvent) {
 view Buttons() {
   <footer>
     if game.is_second_moon {
-      <button on.click={make(:start_over, event)}>{Move.start_over.label}</button>
+      <button on.click={make(:start_over, event)}><span>{Move.start_over.label}</span></button>
     }
-    if @main_move is :skip | :next_order | :add_second {
-      other = if @main_move == :skip { Move.call_off } else { @try_again }
-      <button on.click={make(other, event)}>{other.label}</button>
+    if @other_move is some(other) {
+      <button on.click={make(other, event)}><span>{other.label}</span></button>
     }
     <button id="main-move" class.primary={@main_move != :skip} on.click={make(@main_move, event)}>
-      {@main_move.label}
+      <span>{@main_move.label}</span>
     </button>
   </footer>
 }

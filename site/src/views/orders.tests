@@ -1,5 +1,7 @@
 import test_tabs { BrowserTab, becomes_true, css, role, wait }
-import ../helpers { album_size, open_page, plan, send_and_skip, send_second, skip, tally }
+import ../helpers {
+  album_size, labels_fit, open_page, plan, send_and_skip, send_second, skip, tally,
+}
 import ../rules/flight { Flight }
 
 with test_tabs
@@ -282,10 +284,11 @@ test "a hint sets up both launches, and fills the last order for a player who ha
   tab.click("Add a second moon")
   expect tab.is_checked("Lychee") and tab.value("Closest pass") == "73"
   tab.click("Send the second moon")
+  expect labels_fit(tab)
   skip(tab)
   expect tab.texts(css(".outcome")) == ["Order filled. That's all twelve!"]
-  expect tab.texts(css(".desk footer button"))
-    == ["Start over", "Aim the second moon again", "Next order"]
+  expect tab.texts(css(".desk footer button")) == ["Start over", "Aim again", "Next order"]
+  expect labels_fit(tab)
 
   wait(1s)
   tab.reload()
