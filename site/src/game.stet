@@ -102,7 +102,7 @@ pub fn take_hint() {
 
 pub fn send_moon() {
   if @phase != :aiming { return }
-  fresh = if @first_week is some(week) { week.with_second(@launch) } else { some(Flight(@launch)) }
+  fresh = if @first_week is some(week) { week.delayed(@launch.delay).with_second(@launch) } else { some(Flight(@launch)) }
   show(fresh else {
     toasts.show(
       "Rocks were still in the way after {longest_wait} hours, so the second moon wasn't sent.",
@@ -121,7 +121,7 @@ pub fn send_moon() {
 fn show(shown: Flight) {
   @specks = shown.specks()
   @hour = shown.hour()
-  @hours_waited = shown.hours_waited
+  @hours_waited = shown.hours_waited()
   @flight = shown
 }
 

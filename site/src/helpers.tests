@@ -48,7 +48,8 @@ pub fn launch_of(code: Str) -> Launch { Launch.from_code(code) else panic("that'
 
 // The second moon at its start.
 pub fn second_start(first: Str, second: Str) -> Flight {
-  Flight.finished(launch_of(first)).with_second(launch_of(second)) else panic("it wasn't sent")
+  sky = Flight.finished(launch_of(first)).delayed(launch_of(second).delay)
+  sky.with_second(launch_of(second)) else panic("it wasn't sent")
 }
 
 pub fn flown(take flight: Flight) -> Flight {

@@ -23,7 +23,7 @@ pub fn copy_link(portrait: Portrait) {
 pub fn follow() {
   (name, code) = (router.query("order"), router.query("launch"))
   if name is none and code is none and router.query("second") is none { return }
-  shared = Launch.from_code(code else "") else {
+  shared = first_launch_of(code else "") else {
     toasts.show("That link is damaged, so its launch couldn't be set up.", kind: :warning)
     return
   }
@@ -51,6 +51,12 @@ pub fn follow() {
   }
 
   game.set_up(chosen, shared, second)
+}
+
+// Only a second moon can be delayed.
+fn first_launch_of(code: Str) -> Launch? {
+  first = try Launch.from_code(code)
+  if first.delay == 0 { first } else { none }
 }
 
 // A link can be cut, or lose a character, in the word "second" as well as in the launch after it.

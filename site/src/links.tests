@@ -22,7 +22,7 @@ test "a copied link sets up the same flight" {
 }
 
 test "a damaged link says so, and leaves the page usable" {
-  tab = open_page(address: "/?order=beads&launch=pearl_900_80_0")
+  tab = open_page(address: "/?order=beads&launch={each("pearl_900_80_0", "pearl_25_80_0_3h")}")
   expect tab.is_visible("That link is damaged, so its launch couldn't be set up.")
   expect tab.texts(css("h2")) == ["A First Ring"] and tab.value("Closest pass") == "60"
 }

@@ -1,7 +1,7 @@
 // A moon's week, from its launch to its portrait. A second moon's week carries on from the first's.
 import ./census { Census, Speck }
 import ./clumps { Sighting }
-import ./launch { Launch, material_at, origin_at, rocks_sent, start, steps_per_hour }
+import ./launch { Delay, Launch, material_at, origin_at, rocks_sent, start, steps_per_hour }
 import ./logbook { Logbook }
 import ./material { Material }
 import ./moon { rock_count }
@@ -10,15 +10,17 @@ import ./physics { Rock, Search }
 pub const hours_in_flight = 7 * 24
 pub const last_step = hours_in_flight * steps_per_hour
 
-// A second moon waits, for up to this many hours, while a rock is this near to where it starts.
+// After its delay, a second moon waits for up to this many hours, while a rock is this near to
+// where it starts.
 pub const longest_wait = 24
 pub const clearance_km = 25_000
 
-// `launch` is the first moon's. `steps` are counted from the start of the latest moon.
+// `launch` is the first moon's. `steps` are those of the latest moon's week. `hours_run_on` come
+// between the two weeks, and are the second moon's delay and then its wait.
 pub type Flight {
   pub readonly launch: Launch,
   pub readonly second: Launch? = none,
-  pub readonly hours_waited: Int = 0,
+  pub readonly hours_run_on: Int = 0,
   pub readonly rocks: List<Rock>,
   pub readonly steps: Int,
   logbook: Logbook,
@@ -32,17 +34,20 @@ pub type Flight {
       @rocks[i].material == second.moon.material_at(i - rock_count)
     }
   }
-  claim 0 <= @steps <= last_step and 0 <= @hours_waited <= longest_wait
+  claim 0 <= @steps <= last_step and 0 <= @hours_run_on
+  claim @second is not none or @steps == last_step or @hours_run_on == 0
   // The rocks are where the physics alone has taken them since the launches, whatever else is done.
   claim match @second {
-    none => identical(rocks_after(@steps, @launch), some(@rocks))
+    none => identical(rocks_after(@steps + @hours_run_on * steps_per_hour, @launch), some(@rocks))
     some(second) =>
-      identical(rocks_after_second(@steps, @launch, @hours_waited, second), some(@rocks))
+      identical(rocks_after_second(@steps, @launch, @hours_run_on, second), some(@rocks))
   }
-  // A second moon left at the first hour that it could, so the first launch decides its wait.
-  claim if @second is not none {
-    is_clear_after(@hours_waited, @launch)
-      and every hour in 0..@hours_waited { not is_clear_after(hour, @launch) }
+  // A second moon never leaves before its delay is over, nor more than a day after that.
+  claim if @second is some(second) { second.delay <= @hours_run_on <= second.delay + 24 }
+  // It left at the first such hour that it could, so the two launches decide its wait.
+  claim if @second is some(second) {
+    is_clear_after(@hours_run_on, @launch)
+      and every hour in second.delay..@hours_run_on { not is_clear_after(hour, @launch) }
   }
   // On the hour, and so at the end, the logbook has just the rocks that are gone as gone.
   claim if @steps % steps_per_hour == 0 { is_up_to_date(@logbook, @rocks) }
@@ -86,6 +91,7 @@ fn stepped(rocks: List<Rock>, search: Search) -> List<Rock>? {
 
 pub fn Flight.new(launch: Launch) -> Flight {
   claim result.launch == launch and result.second is none and result.steps == 0
+  claim result.hours_run_on == 0
   claim every i, track in result.logbook.tracks {
     every sighting in track { sighting == clumps.look(result.rocks)[i] }
   }
@@ -94,23 +100,60 @@ pub fn Flight.new(launch: Launch) -> Flight {
   Flight { launch, logbook: Logbook(clumps.look(rocks)), rocks, steps: 0 }
 }
 
-// The second moon at its start, in the sky that this week left. It's none if the start doesn't
-// clear in time.
-pub fn Flight.with_second(self, second: Launch) -> Flight? {
+// Takes a first week's sky an hour further past its end.
+fn Flight.run_on(edit self) {
   require @is_over() and @second is none
-  claim (result is none) == every hour in 0..=24 { not is_clear_after(hour, @launch) }
+  claim @launch == old @launch and @second is none and @is_over()
+  claim @hours_run_on == old @hours_run_on + 1
+  claim every i, track in old @logbook.tracks {
+    @logbook.tracks[i] == track[1..] + [clumps.look(@rocks)[i]]
+  }
+
+  for step in 0..steps_per_hour {
+    invariant identical(
+      rocks_after(last_step + @hours_run_on * steps_per_hour + step, @launch),
+      some(@rocks),
+    )
+
+    @rocks = physics.after_step(@rocks)
+  }
+
+  @logbook.record(clumps.look(@rocks))
+  @hours_run_on += 1
+}
+
+// A first week's sky as it will be when this delay is over.
+pub fn Flight.delayed(self, delay: Delay) -> Flight {
+  require @is_over() and @second is none and @hours_run_on <= delay
+  claim result.launch == @launch and result.second is none and result.is_over()
+  claim result.hours_run_on == delay and @is_carried_on(result.logbook, delay - @hours_run_on)
+
+  var sky = copy self
+  while sky.hours_run_on < delay { sky.run_on() }
+
+  sky
+}
+
+// The second moon at its start, in this sky, which has run on through its delay. It's none if the
+// start doesn't clear in time.
+pub fn Flight.with_second(self, second: Launch) -> Flight? {
+  require @is_over() and @second is none and @hours_run_on == second.delay
+  claim (result is none)
+    == every hour in second.delay..=second.delay + 24 { not is_clear_after(hour, @launch) }
   claim if result is some(next) {
     next.launch == @launch and next.second == second and next.steps == 0
   }
 
   // Sending it moves no old rock, and changes no old rock's fate. Only waiting does.
   claim if is_start_clear(@rocks) {
-    result is some(next) and next.hours_waited == 0 and every i, rock in @rocks {
+    result is some(next) and next.hours_run_on == second.delay and every i, rock in @rocks {
       identical(next.rocks[i], rock) and next.logbook.fate(i) == @logbook.fate(i)
     }
   }
 
-  claim if result is some(next) { @is_carried_on(next.logbook, next.hours_waited) }
+  claim if result is some(next) {
+    @is_carried_on(next.logbook, next.hours_run_on - second.delay)
+  }
 
   // It starts as one moonlet, and not on top of an old rock.
   claim if result is some(next) {
@@ -119,43 +162,28 @@ pub fn Flight.with_second(self, second: Launch) -> Flight? {
     }
   }
 
-  var rocks = copy @rocks, logbook = copy @logbook, hours_waited = 0
-  while not is_start_clear(rocks) {
-    invariant 0 <= hours_waited <= longest_wait and is_up_to_date(logbook, rocks)
-    invariant identical(rocks_left(hours_waited, @launch), some(rocks))
-    invariant every hour in 0..hours_waited { not is_clear_after(hour, @launch) }
-    invariant hours_waited > 0 or (identical(rocks, @rocks) and identical(logbook, @logbook))
-    invariant hours_waited == 0 or not is_start_clear(@rocks)
-    invariant rocks.size == rock_count
-      and every i, rock in rocks { rock.material == @rocks[i].material }
+  var sky = copy self
+  while not is_start_clear(sky.rocks) {
+    invariant every hour in second.delay..sky.hours_run_on { not is_clear_after(hour, @launch) }
 
-    if hours_waited == longest_wait { return none }
-    for step in 0..steps_per_hour {
-      invariant identical(
-        rocks_after(last_step + hours_waited * steps_per_hour + step, @launch),
-        some(rocks),
-      )
-
-      rocks = physics.after_step(rocks)
-    }
-
-    logbook.record(clumps.look(rocks))
-    hours_waited += 1
+    if sky.hours_run_on == second.delay + longest_wait { return none }
+    sky.run_on()
   }
 
+  var logbook = copy sky.logbook
   logbook.add_moon(rock_count)
-  Flight { launch: @launch, second, hours_waited, rocks: rocks + second.rocks(), steps: 0, logbook }
+  Flight { ..sky, second, rocks: sky.rocks + second.rocks(), steps: 0, logbook }
 }
 
 // The later logbook has the first moon's rocks as this one does, with one more look at the real
-// rocks for each hour of the wait.
+// rocks for each of these further hours.
 spec fn Flight.is_carried_on(self, later: Logbook, hours: Int) -> Bool {
   0 <= hours and later.tracks.size >= @rocks.size and every i, track in @logbook.tracks {
     every look in 0..25 {
       if look + hours < 25 {
         later.tracks[i][look] == track[look + hours]
       } else {
-        seen_after(look + hours - 24, @launch) is some(seen)
+        seen_after(@hours_run_on + look + hours - 24, @launch) is some(seen)
           and seen.get(i) == later.tracks[i][look]
       }
     }
@@ -185,6 +213,11 @@ fn Flight.search(self) -> Search {
 
 pub fn Flight.hour(self) -> Int { @steps / steps_per_hour }
 
+// How long a second moon had to wait, once its delay was over.
+pub fn Flight.hours_waited(self) -> Int {
+  if @second is some(second) { @hours_run_on - second.delay } else { 0 }
+}
+
 pub fn Flight.is_over(self) -> Bool {
   claim result == (@hour() == 168)
 
@@ -194,7 +227,7 @@ pub fn Flight.is_over(self) -> Bool {
 pub fn Flight.step(edit self) {
   // Only the forces move the rocks. The launch, the time and the logbook have no say.
   claim old @is_over() or identical(@rocks, physics.after_step(old @rocks, search: @search()))
-  claim @launch == old @launch and @second == old @second and @hours_waited == old @hours_waited
+  claim @launch == old @launch and @second == old @second and @hours_run_on == old @hours_run_on
   claim if old @is_over() { identical(self, old self) } else { @steps == old @steps + 1 }
 
   // The logbook gets one look at the real rocks each hour, and nothing in between.

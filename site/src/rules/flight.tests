@@ -104,18 +104,20 @@ test "a one-moon flight ends just where it always has" {
 const any_launch = Launch { moon: :pearl, height: 30, speed: 80, spin: 0 }
 
 // A finished week that no launch would give, with a rock in a circular orbit through each point.
+// They're too small to pull each other off their times, even over two days.
 fn week_that_left(points: [Vector]) -> Flight {
   var rocks = any_launch.rocks().map(rock => Rock { ..rock, place: :escaped })
   for i, position in points {
     velocity = position.perpendicular() / position.length().pow(1.5)
-    rocks[i] = Rock { ..rocks[i], position, velocity, place: :aloft }
+    rocks[i] = Rock { ..rocks[i], radius: 0.001, position, velocity, place: :aloft }
   }
 
   Flight { launch: any_launch, logbook: Logbook(clumps.look(rocks)), rocks, steps: last_step }
 }
 
-fn wait_after(points: [Vector]) -> Int? {
-  week_that_left(points).with_second(any_launch).map(flight => flight.hours_waited)
+fn wait_after(points: [Vector], delay: Delay = 0) -> Int? {
+  sky = week_that_left(points).delayed(delay)
+  sky.with_second(Launch { ..any_launch, delay }).map(flight => flight.hours_waited())
 }
 
 test "a second moon waits for an aloft rock within 25,000 km, and for no other" {
@@ -125,9 +127,18 @@ test "a second moon waits for an aloft rock within 25,000 km, and for no other" 
   expect wait_after([start + Vector { x: 0.5001 }]) == 0
 }
 
-test "a second moon waits 24 hours, and no longer" {
-  // One rock of this train comes to the start each hour, since an hour is 1.44 units of time.
-  train = List.filled_by(25, hour => start.turned(-F64(hour) * 1.44 / 6.0.pow(1.5)))
-  expect wait_after(train[..24]) == 24
-  expect wait_after(train) is none
+// One rock of this train comes to the start each hour, since an hour is 1.44 units of time.
+fn train(hours: Size) -> List<Vector> {
+  List.filled_by(hours, hour => start.turned(-F64(hour) * 1.44 / 6.0.pow(1.5)))
+}
+
+test "a second moon waits 24 hours from the end of its delay, and no longer" {
+  delay = each(0, 1, 24)
+  expect wait_after(train(delay + 24), delay: delay) == 24
+  expect wait_after(train(delay + 25), delay: delay) is none
+}
+
+test "a delayed moon waits for the rocks that are in its way then, and not for earlier ones" {
+  passing_at_five = train(6)[5..]
+  expect [0, 3, 4, 5, 6].map(delay => wait_after(passing_at_five, delay: delay)) == [0, 0, 0, 1, 0]
 }

@@ -31,7 +31,11 @@ pub const fastest = 140
 pub type Spin = Int where -most_spin <= it <= most_spin
 pub const most_spin = 15
 
-pub data Launch { moon: Moon, height: Height, speed: Speed, spin: Spin }
+// Whole hours from the end of the first week. Only a second moon has one.
+pub type Delay = Int where 0 <= it <= longest_delay
+pub const longest_delay = 24
+
+pub data Launch { moon: Moon, height: Height, speed: Speed, spin: Spin, delay: Delay = 0 }
 pub Launch is Json
 
 // The first pass's distance from the planet's center.
@@ -109,15 +113,23 @@ pub fn material_at(index: Int, first: Launch, second: Launch?) -> Material {
   first.moon.material_at(index)
 }
 
-// The launch as a word for a link, such as "pearl_30_80_-5".
-pub fn Launch.code(self) -> Text { "{@moon.name}_{@height}_{@speed}_{@spin}" }
+// The launch as a word for a link, such as "pearl_30_80_-5", or "pearl_30_80_-5_12h" with a delay.
+// The "h" keeps one that's cut short from passing for a shorter delay.
+pub fn Launch.code(self) -> Text {
+  aim = "{@moon.name}_{@height}_{@speed}_{@spin}"
+  if @delay == 0 { aim } else { "{aim}_{@delay}h" }
+}
 
 pub fn Launch.from_code(code: Str) -> Launch? {
-  [moon, height, speed, spin] = code.split('_').list() else return none
+  var parts = code.split('_').list()
+  if parts.size == 4 { parts.push("0h") }
+  [moon, height, speed, spin, delay] = parts else return none
+  hours = try delay.strip_suffix("h")
   Launch {
     moon: try Moon.from_name(moon),
     height: try Height.of(try height.to_int()),
     speed: try Speed.of(try speed.to_int()),
     spin: try Spin.of(try spin.to_int()),
+    delay: try Delay.of(try hours.to_int()),
   }
 }

@@ -61,3 +61,7 @@ test "a launch reads back from its code" (launch: Launch) {
 
 expect Launch.from_code(each("", "pearl", "pearl_4_80_0", "plum_30_80_0", "pearl_30_80_0_1"))
   is none
+
+expect Launch.from_code("pearl_30_80_0_{each("", "h", "25h", "-1h", "1.5h", "3h_3h")}") is none
+expect Launch.from_code("pearl_30_80_0")?.delay == 0
+expect Launch.from_code("pearl_30_80_0_24h")?.delay == 24
