@@ -25,9 +25,10 @@ pub var is_skipping = false
 pub var first_launch = Launch { moon: :pearl, height: 60, speed: 80, spin: 0 }
 pub var second_launch: Launch? = none
 
-// Once a second moon has been added, this is the sky that each try at it starts from.
-var first_week: Flight? = none
-pub live is_second_moon = @first_week is not none
+// Once a second moon has been added, these are the skies that a try at it can start from, by its
+// delay. Each hour is worked out when it's first needed, and kept so that the slider stays quick.
+var skies: List<Flight> = []
+pub live is_second_moon = not @skies.is_empty()
 pub live can_add_moon = @phase == :finished and not @is_second_moon and @order.allows_second_moon()
 
 // The launch that's in the controls. A second one begins as a copy of the first.
@@ -58,14 +59,21 @@ tested claim if @phase != :aiming {
 
 tested claim if @phase == :finished { @flight is some(flown) and flown.is_over() }
 
-// A second moon only goes where it's allowed, and is aimed at the sky that the first one left.
-tested claim if @first_week is some(week) {
+// A second moon only goes where it's allowed, and is aimed at the sky that the first one left, as
+// it will be when the delay is over.
+tested claim every delay, sky in @skies {
   @order.allows_second_moon()
-    and week.is_over()
-    and week.launch == @first_launch
-    and week.second is none
-    and (@phase != :aiming or @flight?.rocks == week.rocks)
+    and sky.is_over()
+    and sky.launch == @first_launch
+    and sky.second is none
+    and sky.hours_run_on == delay
 }
+
+tested claim if @is_second_moon and @phase == :aiming {
+  @skies.get(@launch.delay) is some(sky) and @flight?.rocks == sky.rocks
+}
+
+tested claim @first_launch.delay == 0
 
 // Changing to another order calls off any flight, so none is judged by an order it wasn't sent for.
 pub fn choose(chosen: Order) {
@@ -76,7 +84,9 @@ pub fn choose(chosen: Order) {
 
 pub fn aim(chosen: Launch) {
   if @phase != :aiming { return }
+  is_another_hour = chosen.delay != @launch.delay
   if @is_second_moon { @second_launch = chosen } else { @first_launch = chosen }
+  if is_another_hour { show_delayed_sky() }
 }
 
 pub fn set_up(chosen: Order, first: Launch, second: Launch?) {
@@ -92,9 +102,10 @@ pub live hint_starts_over =
 
 pub fn take_hint() {
   if not @order.needs_second_moon() {
-    aim(@order.example())
+    aim(Launch { ..@order.example(), delay: @launch.delay })
   } else if @is_second_moon and not @hint_starts_over {
     @second_launch = @order.second_example()
+    show_delayed_sky()
   } else {
     set_up(@order, @order.example(), @order.second_example())
   }
@@ -102,7 +113,12 @@ pub fn take_hint() {
 
 pub fn send_moon() {
   if @phase != :aiming { return }
-  fresh = if @first_week is some(week) { week.delayed(@launch.delay).with_second(@launch) } else { some(Flight(@launch)) }
+  fresh = if @is_second_moon {
+    @skies[@launch.delay].with_second(@launch)
+  } else {
+    some(Flight(@launch))
+  }
+
   show(fresh else {
     toasts.show(
       "Rocks were still in the way after {longest_wait} hours, so the second moon wasn't sent.",
@@ -125,21 +141,27 @@ fn show(shown: Flight) {
   @flight = shown
 }
 
+fn show_delayed_sky() {
+  while @skies.size <= @launch.delay { @skies.push(@skies[@skies.size - 1].delayed(@skies.size)) }
+
+  show(@skies[@launch.delay])
+}
+
 pub fn add_second_moon() {
   if not @can_add_moon { return }
-  @first_week = @flight
+  @skies = [@flight else panic("a week has finished without a flight")]
   @second_launch = @launch
   aim_again()
 }
 
 // Goes back to the latest moon's launch.
 pub fn aim_again() {
-  if @first_week is some(week) { show(week) }
+  if @is_second_moon { show_delayed_sky() }
   @phase = :aiming
 }
 
 pub fn start_over() {
-  @first_week = none
+  @skies = []
   @phase = :aiming
 }
 

@@ -46,7 +46,7 @@ test "a second moon joins the first one's rocks, and each week gets a portrait" 
   send_and_skip(tab)
   tab.click("Add a second moon")
   expect tab.is_checked("Pearl")
-  expect tab.texts(css(".reading")) == ["100,000 km", "14.0 km/s", "No spin"]
+  expect tab.texts(css(".reading")) == ["100,000 km", "14.0 km/s", "No spin", "No delay"]
 }
 
 test "the page says how long a second moon waited, and a try that's called off changes nothing" {

@@ -62,6 +62,7 @@ pub fn flown(take flight: Flight) -> Flight {
 pub fn send_second(tab: BrowserTab, code: Str) {
   launch = launch_of(code)
   plan(tab, launch.moon.label, launch.height, launch.speed, launch.spin)
+  tab.type("Delay", "{launch.delay}")
   tab.click("Send the second moon")
 }
 

@@ -14,10 +14,15 @@ pub fn spin(launch: Launch) -> Text {
   "{tenths(launch.spin.abs())} turns a day {way}"
 }
 
+pub fn delay(launch: Launch) -> Text {
+  if launch.delay == 0 { "No delay" } else { launch.delay.with_noun("hour", "hours") }
+}
+
 fn tenths(count: Int) -> Text { "{count / 10}.{count % 10}" }
 
 pub fn launch(sent: Launch) -> Text {
-  "{sent.moon.label}, passing at {height(sent)}. {speed(sent)}, {spin(sent).lower_ascii()}."
+  aim = "{sent.moon.label}, passing at {height(sent)}. {speed(sent)}, {spin(sent).lower_ascii()}."
+  if sent.delay == 0 { aim } else { "{aim} Delayed {delay(sent)}." }
 }
 
 // A line for each moon that was sent.

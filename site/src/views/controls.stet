@@ -65,6 +65,19 @@ pub view Controls() {
       on.input={game.aim(Launch { ..game.launch, spin: value })}
     />
   </Slider>
+  if game.is_second_moon {
+    <Slider label="Delay" reading={words.delay(@chosen)} low="At once" high="A day later">
+      <input
+        type="range"
+        aria-label="Delay"
+        aria-valuetext={words.delay(@chosen)}
+        min={0}
+        max={launch.longest_delay}
+        value={@chosen.delay}
+        on.input={game.aim(Launch { ..game.launch, delay: value })}
+      />
+    </Slider>
+  }
 }
 
 fn paint_swatch(canvas: HTMLCanvasElement, moon: Moon) {

@@ -3,6 +3,7 @@ import widgets/dialog
 import widgets/shortcuts { Command }
 import ../game
 import ../rules/flight { clearance_km }
+import ../rules/launch { longest_delay }
 import ../rules/logbook { smallest_moonlet }
 import ../rules/moon { rock_count }
 import ./gallery
@@ -58,7 +59,7 @@ pub view Help() {
         <dd>"It went more than 400,000 km above the clouds."</dd>
       </dl>
       <p>
-        "In free play and the last three orders, you can add a second moon to the sky that the first one left. It waits until no rock is within {clearance_km.with_commas()} km of its start, and then gets a week of its own."
+        "In free play and the last three orders, you can add a second moon to the sky that the first one left. Its Delay slider lets that sky run on for up to {longest_delay} hours first. After that it waits until no rock is within {clearance_km.with_commas()} km of its start, and then gets a week of its own."
       </p>
       <p>
         "The same launch always gives the same result, but rubble is chaotic. If you've only just missed, a small nudge may be all that it takes."

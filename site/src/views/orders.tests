@@ -312,5 +312,6 @@ test "a hint for the second moon keeps the sky only if the hint's first launch l
   tab.click("Hint")
   tab.click("Set up both moons for me")
   expect tab.is_visible("Send the second moon") and tab.is_checked("Apricot")
-  expect tab.texts(css(".reading")) == ["100,000 km", "7.0 km/s", "1.0 turns a day backward"]
+  expect tab.texts(css(".reading"))
+    == ["100,000 km", "7.0 km/s", "1.0 turns a day backward", "No delay"]
 }

@@ -114,6 +114,9 @@ pub view Stage() {
           "Pass close enough, and the tide will pull the moon into a ring. Drag the gold knobs to aim."
         }
       </p>
+      if game.is_second_moon {
+        <p class="counts" role="status">{words.tally(game.census)}</p>
+      }
     } else {
       <div class="zoom">
         <buttons.Buttons

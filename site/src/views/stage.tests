@@ -185,3 +185,24 @@ test "while a second moon is aimed, the first one's rocks are shown and stand st
     expect color_of(tab, view, rocks[200].position * 0.8).b < 100
   }
 }
+
+test "the delay's slider shows the rocks where they'll be at its hour, standing still" {
+  set_time_limit(3m)
+  week = Flight.finished(Launch { moon: :lychee, height: 100, speed: 90, spin: -8 })
+  tab = open_page(address: "/?order=free_play&launch=lychee_100_90_-8")
+  send_and_skip(tab)
+  tab.click("Add a second moon")
+  var before = week.rocks[200].position
+  for delay in [24, 7, 0] {
+    rocks = week.delayed(delay).rocks
+    view = camera.aiming_among(rocks)
+    tab.type("Delay", "{delay}")
+    for _ in 0..2 {
+      wait(4s)
+      expect rocks[200..210].all(rock => color_of(tab, view, rock.position).b > 150)
+      expect color_of(tab, view, before).b < 100
+    }
+
+    before = rocks[200].position
+  }
+}
