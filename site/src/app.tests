@@ -200,3 +200,41 @@ test "clicking at random never breaks the page" {
   tab.set_frame_rate(2)
   tab.run_random_steps(60)
 }
+
+// Whether the sky and its counts are in view, and the target is between them and the buttons.
+fn is_below_the_sky(tab: BrowserTab, target: Str) -> Bool {
+  counts = tab.bounding_box(css(".counts"))
+  is_in_view(tab, css("#sky, .counts"))
+    and not counts.overlaps(tab.bounding_box(css("#sky")))
+    and is_in_view(tab, target)
+    and tab.bounding_box(target).y >= counts.y + counts.height
+}
+
+test "on a phone, scrolling and Tab reach the delay, and its arrow keys move it by an hour" {
+  set_time_limit(3m)
+  tab = open_page(address: "/?order={each("silver_and_gold", "free_play")}&launch=pearl_25_70_0")
+  tab.resize(390, 700)
+  send_and_skip(tab)
+  tab.click("Add a second moon")
+  expect is_in_view(tab, first_screen) and not tab.overflows_horizontally(css("html"))
+  tab.scroll_by(css(".moons"), 0.0, 700.0)
+  expect is_below_the_sky(tab, css("[aria-label=Delay]"))
+
+  tab.scroll_by(css(".moons"), 0.0, -700.0)
+  tab.focus("Closest pass")
+  for label in ["Speed", "Spin", "Delay"] {
+    tab.press("tab")
+    expect tab.is_focused(label) and is_below_the_sky(tab, css("input:focus"))
+  }
+
+  for (key, reading) in [("right", "1 hour"), ("up", "2 hours"), ("left", "1 hour")] {
+    tab.press(key)
+    expect tab.texts(css(".reading")).last() == reading
+  }
+
+  for (end, arrow, reading) in [("end", "right", "24 hours"), ("home", "left", "No delay")] {
+    tab.press(end)
+    tab.press(arrow)
+    expect tab.texts(css(".reading")).last() == reading
+  }
+}

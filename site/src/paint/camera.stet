@@ -14,13 +14,17 @@ pub const full_roll = 0.24
 
 pub const aiming = Camera { center: Vector { x: -1.7, y: -0.3 }, extent: Vector { x: 5.2, y: 3.6 } }
 
-// The view for aiming, widened to take in every rock that's aloft.
+// The view for aiming, widened to take in every rock that's aloft. Its top fifth has none, which
+// leaves room on a phone for the tip, and for the number over a moonlet.
 pub fn aiming_among(rocks: [Rock]) -> Camera {
   var low = aiming.center - aiming.extent, high = aiming.center + aiming.extent
-  for point in aloft(rocks) {
+  points = aloft(rocks)
+  for point in points {
     low = Vector { x: min(low.x, point.x - 0.4), y: min(low.y, point.y - 0.4) }
     high = Vector { x: max(high.x, point.x + 0.4), y: max(high.y, point.y + 0.4) }
   }
+
+  for point in points { high.y = max(high.y, point.y + (point.y - low.y) / 4.0) }
 
   Camera { center: (low + high) / 2.0, extent: (high - low) / 2.0 }
 }

@@ -47,3 +47,16 @@ test "the view for aiming takes in any rock that's aloft" (x: i8, y: i8) {
     expect 0.0 < pixel.x < 390.0 and 0.0 < pixel.y < 200.0
   }
 }
+
+test "at every delay, a phone's sky has all the rocks, and room above them for a moonlet's number" {
+  set_time_limit(2m)
+  var sky = Flight.finished(Launch { moon: :pearl, height: 25, speed: 70, spin: 0 })
+  for delay in 0..=24 {
+    sky = sky.delayed(delay)
+    lens = Lens(aiming_among(sky.rocks), Vector { x: 390.0, y: 209.0 })
+    for point in aloft(sky.rocks) {
+      pixel = lens.pixel(point)
+      expect 0.0 < pixel.x < 390.0 and 40.0 < pixel.y < 209.0
+    }
+  }
+}

@@ -27,6 +27,10 @@
 .slider { display: grid; grid-template-columns: 1fr auto; align-items: baseline }
 .slider b { font-weight: 600 }
 .slider input { grid-column: 1 / -1; width: 100%; height: 1.6rem; min-height: 0; margin: 0; accent-color: var(--gold) }
+
+/* Tab brings a slider out from behind the buttons at the foot of the desk. */
+.slider input { scroll-margin-bottom: 5.5rem }
+
 .slider small { margin-top: -0.15rem; color: var(--faint); font-size: 0.72rem; line-height: 1.2 }
 .slider small:last-child, .reading { text-align: right }
 .reading { color: var(--gold); font-variant-numeric: tabular-nums }

@@ -12,6 +12,10 @@ canvas:focus-visible { outline: 2px solid var(--gold); outline-offset: -2px }
   .stage { position: sticky; top: 0; z-index: 1; height: min(84vw, 42dvh); border-bottom: 1px solid var(--rule) }
   .stage.aiming { height: min(84vw, 30dvh) }
   .tip { inset: 0.3rem 0.5rem auto; font-size: 0.85rem; line-height: 1.15 }
-  .counts { inset: auto 0.5rem 0.2rem; font-size: 0.85rem; line-height: 1.15 }
   .zoom { bottom: 2.75rem }
+
+  /* The sky is too small to write its counts over, so they get a strip below it. */
+  .stage:has(.counts) { height: calc(min(84vw, 30dvh) + 1.25rem) }
+  .stage:has(.counts) canvas { height: calc(100% - 1.25rem) }
+  .counts { inset: auto 0 0; font-size: 0.8rem; line-height: 1.25rem }
 }
