@@ -91,14 +91,17 @@ const second_is_damaged = "That link's second launch is damaged, so only its fir
 
 test "a link whose second launch is damaged says so, and sets up the first for its order" {
   (order, title) = each(("free_play", "Free Play"), ("first_ring", "A First Ring"))
-  tab = open_page(address: "/?order={order}&launch=pearl_25_70_0&second=apricot_4_70_0")
+  second = each("apricot_4_70_0", "apricot_25_70_0_25h")
+  tab = open_page(address: "/?order={order}&launch=pearl_25_70_0&second={second}")
   expect tab.is_visible(second_is_damaged)
   expect tab.texts(css("h2")) == [title] and tab.value("Closest pass") == "25"
 }
 
 test "a link says so wherever its second launch is cut short or has lost a character" {
   set_time_limit(5m)
-  (first, second) = ("/?order=marble&launch=pearl_25_70_0&", "second=pearl_5_70_0")
+  first = "/?order=marble&launch=pearl_25_70_0&"
+  undelayed = "second=pearl_5_70_0"
+  second = undelayed + each("", "_3h")
   tab = open_page(address: first + second)
   expect not tab.has_text(css("body"), "damaged") and tab.texts(css("h2")) == ["The Marble"]
 
@@ -110,7 +113,8 @@ test "a link says so wherever its second launch is cut short or has lost a chara
     }
   }
 
-  expect unnoticed == []
+  // Cutting off the whole of a delay leaves another good link.
+  expect unnoticed.join(" ") == if second == undelayed { "" } else { undelayed }
   tab.visit("/?{second}")
   expect tab.is_visible("That link is damaged, so its launch couldn't be set up.")
 }
@@ -128,4 +132,42 @@ test "a link with a second launch and a one-moon order opens in free play, and m
   skip(tab)
   expect tab.texts(css(".outcome")) == ["Another week later"]
   expect tab.count(css(".stamp.filled")) == 0
+}
+
+test "each delay gets its own portrait, whose link and whose launch set that delay up again" {
+  set_time_limit(8m)
+  tab = open_page(address: "/?order=marble&launch=pearl_94_70_-13")
+  send_and_skip(tab)
+  tab.click("Add a second moon")
+  for code in ["lychee_73_78_13", "lychee_73_78_13_3h"] {
+    tab.press("r")
+    send_second(tab, code)
+    skip(tab)
+  }
+
+  tab.click("See the portrait")
+  tab.click("Copy link")
+  (_, query) = (tab.copied() else "").cut('?')
+  expect query == "order=marble&launch=pearl_94_70_-13&second=lychee_73_78_13_3h"
+
+  wait(1s)
+  tab.visit("/?{query else ""}")
+  send_and_skip(tab)
+  tab.click("Add a second moon")
+  tab.click("Send the second moon")
+  skip(tab)
+  expect tally(tab) == ["Ring 92", "Moonlet 1 600", "Fallen 4", "Escaped 24"]
+  expect album_size(tab) == 2
+
+  // The older portrait has no delay, and has to undo the one that's in the controls.
+  tab.resize(390, 700)
+  for (place, ending, delay) in [("last", "forward.", "0"), ("first", "Delayed 3 hours.", "3")] {
+    tab.click("Album")
+    tab.click(css(".album li:{place}-child button"))
+    expect tab.texts(css("#launches p"))[1].ends_with(ending)
+    tab.click("Use this launch")
+    send_and_skip(tab)
+    tab.click("Add a second moon")
+    expect tab.value("Delay") == delay
+  }
 }

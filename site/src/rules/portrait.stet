@@ -5,14 +5,17 @@ import ./launch { Launch, material_at, origin_at, rocks_sent }
 import ./order { Order }
 
 // A portrait that was saved with a rock missing, added or changed is refused when it's read. So is
-// one that has too many moons for its order, or too few.
+// one that has too many moons for its order, or too few, and one whose first moon has a delay.
 pub data Portrait {
   order: Order,
   launch: Launch,
   second: Launch? = none,
   specks: List<Speck>,
   taken: Moment,
-} where has_every_rock(launch, second, specks) and order.has_result(second is not none)
+}
+  where has_every_rock(launch, second, specks)
+    and order.has_result(second is not none)
+    and launch.delay == 0
 
 pub Portrait is Json
 

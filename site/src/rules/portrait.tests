@@ -9,6 +9,7 @@ test "a portrait reads back as it was saved, but not with a rock changed, missin
   expect json.try_decode<Portrait>(saved) == portrait
   expect json.try_decode<Portrait>(saved.replace("clay", "iron")) is none
   expect json.try_decode<Portrait>(saved.replace("beads", "marble")) is none
+  expect json.try_decode<Portrait>(saved.replace(`"delay":0`, `"delay":3`)) is none
 
   last = json.encode(portrait.specks[rock_count - 1])
   expect saved.contains(",{last}")
@@ -54,4 +55,17 @@ test "a portrait that was saved before there were second moons still reads, unde
   portrait = json.try_decode<Portrait>(saved) else panic("it can't be read")
   expect portrait.name() == "beads-pearl_80_70_15" and portrait.second is none
   expect portrait.census().moonlets.values().map(mix => mix.from(:first)) == [360]
+}
+
+test "a portrait that was saved before there were delays has none, and keeps its old name" {
+  set_time_limit(2m)
+  specks = json.encode(second_start("pearl_100_140_0", "apricot_25_70_-5").specks())
+  saved = `{"order":"marble","launch":{"moon":"pearl","height":100,"speed":140,"spin":0},`
+    + `"second":{"moon":"apricot","height":25,"speed":70,"spin":-5},"specks":`
+    + specks
+    + `,"taken":"2027-01-08T10:00:00Z"}`
+
+  portrait = json.try_decode<Portrait>(saved) else panic("it can't be read")
+  expect portrait.name() == "marble-pearl_100_140_0-apricot_25_70_-5"
+  expect portrait.second?.delay == 0
 }
