@@ -105,9 +105,9 @@ fn Flight.run_on(edit self) {
   require @is_over() and @second is none
   claim @launch == old @launch and @second is none and @is_over()
   claim @hours_run_on == old @hours_run_on + 1
-  claim every i, track in old @logbook.tracks {
-    @logbook.tracks[i] == track[1..] + [clumps.look(@rocks)[i]]
-  }
+  claim seen_after(@hours_run_on, @launch) is some(seen)
+    and seen.size == @rocks.size
+    and every i, track in old @logbook.tracks { @logbook.tracks[i] == track[1..] + [seen[i]] }
 
   for step in 0..steps_per_hour {
     invariant identical(
@@ -129,7 +129,11 @@ pub fn Flight.delayed(self, delay: Delay) -> Flight {
   claim result.hours_run_on == delay and @is_carried_on(result.logbook, delay - @hours_run_on)
 
   var sky = copy self
-  while sky.hours_run_on < delay { sky.run_on() }
+  while sky.hours_run_on < delay {
+    invariant @is_carried_on(sky.logbook, sky.hours_run_on - @hours_run_on)
+
+    sky.run_on()
+  }
 
   sky
 }
@@ -165,11 +169,15 @@ pub fn Flight.with_second(self, second: Launch) -> Flight? {
   var sky = copy self
   while not is_start_clear(sky.rocks) {
     invariant every hour in second.delay..sky.hours_run_on { not is_clear_after(hour, @launch) }
+    invariant second.delay <= sky.hours_run_on <= second.delay + longest_wait
+    invariant @is_carried_on(sky.logbook, sky.hours_run_on - second.delay)
+    invariant identical(sky, self) or not is_start_clear(@rocks)
 
     if sky.hours_run_on == second.delay + longest_wait { return none }
     sky.run_on()
   }
 
+  prove is_clear_after(sky.hours_run_on, @launch)
   var logbook = copy sky.logbook
   logbook.add_moon(rock_count)
   Flight { ..sky, second, rocks: sky.rocks + second.rocks(), steps: 0, logbook }
