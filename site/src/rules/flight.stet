@@ -129,11 +129,7 @@ pub fn Flight.delayed(self, delay: Delay) -> Flight {
   claim result.hours_run_on == delay and @is_carried_on(result.logbook, delay - @hours_run_on)
 
   var sky = copy self
-  while sky.hours_run_on < delay {
-    invariant @is_carried_on(sky.logbook, sky.hours_run_on - @hours_run_on)
-
-    sky.run_on()
-  }
+  while sky.hours_run_on < delay { sky.run_on() }
 
   sky
 }
@@ -170,7 +166,6 @@ pub fn Flight.with_second(self, second: Launch) -> Flight? {
   while not is_start_clear(sky.rocks) {
     invariant every hour in second.delay..sky.hours_run_on { not is_clear_after(hour, @launch) }
     invariant second.delay <= sky.hours_run_on <= second.delay + longest_wait
-    invariant @is_carried_on(sky.logbook, sky.hours_run_on - second.delay)
     invariant identical(sky, self) or not is_start_clear(@rocks)
 
     if sky.hours_run_on == second.delay + longest_wait { return none }
