@@ -237,4 +237,7 @@ test "on a phone, scrolling and Tab reach the delay, and its arrow keys move it 
     tab.press(arrow)
     expect tab.texts(css(".reading")).last() == reading
   }
+
+  tab.resize(700, 390)
+  expect not tab.bounding_box(css(".counts")).overlaps(tab.bounding_box(css("#sky")))
 }

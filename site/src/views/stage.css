@@ -13,9 +13,11 @@ canvas:focus-visible { outline: 2px solid var(--gold); outline-offset: -2px }
   .stage.aiming { height: min(84vw, 30dvh) }
   .tip { inset: 0.3rem 0.5rem auto; font-size: 0.85rem; line-height: 1.15 }
   .zoom { bottom: 2.75rem }
-
-  /* The sky is too small to write its counts over, so they get a strip below it. */
   .stage:has(.counts) { height: calc(min(84vw, 30dvh) + 1.25rem) }
+}
+
+/* A phone's sky is too small to write its counts over, so they get a strip below it. */
+@media (max-width: 800px), (max-height: 500px) {
   .stage:has(.counts) canvas { height: calc(100% - 1.25rem) }
   .counts { inset: auto 0 0; font-size: 0.8rem; line-height: 1.25rem }
 }
