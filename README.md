@@ -49,9 +49,9 @@ Each figure is the least that will do, unless it says otherwise, so The Marble a
 - **It can be delayed** by 0 to 24 whole hours from the end of the first week, with a slider that the first moon doesn't have. The sky shows the first moon's rocks as they'll be at that hour, with their moonlets marked and a line of their counts. Those hours pass at once. The launch's words then end with its delay, as in "Delayed 3 hours."
 - **The delay is part of the second launch.** It begins at 0, and stays where it's put, as the other sliders do. A two-moon order's hint puts it back to 0, and free play's hint leaves it alone.
 - **It waits** if, when its delay is over, any aloft rock's center is within 25,000 km of its start. The sky runs on, a whole hour at a time, until none is. Those hours pass at once too, and the page says how many there were, not counting the delay. If 24 aren't enough, the page says so, nothing is sent, and the sky stays as it was shown.
-- **It gets a full week,** whatever its delay and its wait, in which all the rocks pull on and hit each other alike, however fast they meet.
+- **It gets a full week,** whatever its delay and its wait. In it, all the rocks pull on and hit each other alike, however fast they meet.
 - **The tally** has 720 rocks from its start, and each row says how many came from each moon. The hourly looks go on through the delay and the wait, and the launch neither makes nor ends a moonlet among the old rocks. The second moon counts as having been whole before its start.
-- **Afterward, or in flight,** you can aim it again from the same sky, or start over. Starting over keeps both launches in the controls.
+- **Afterward, or in flight,** you can aim it again from the same first week, or start over. Starting over keeps both launches in the controls.
 - **A two-moon order** is judged only when the second week ends, and its first week gets no verdict or portrait. Its hint sets up both launches, and starts over if the sky was left by another first launch.
 - **Each pair of launches** gets its own portrait, which names both, and another delay makes another pair. In free play, the first week gets one too.
 - **A link** adds `&second=` and the second launch, which ends with its delay if it has one, as in `lychee_73_78_13_3h`. Older links and portraits have no delay. A link, and "Use this launch", set up both, and the second is in the controls when you add it. If the second or its delay is damaged, the page says so, and sets up the first for the link's order. A link that has a good second launch and a one-moon order opens in free play, and says so.
@@ -75,33 +75,34 @@ These hold for every launch and every pair of launches, in any call that doesn't
 - **Every rock keeps its material and its moon.** A flight always has 360 rocks for each moon that has been sent, each of the material that it started with, and listed under the moon that it came from. One that has fallen or escaped never changes again (flight.stet, physics.stet). Each moon's layers are only tested.
 - **Every rock is counted exactly once.** The census puts each rock under its own fate, material and moon, lists no empty moonlet, and adds up to the moons, material by material. At the end, just the rocks that the simulation has as fallen or escaped are counted that way (census.stet, flight.stet). After each step, a rock has fallen just when its center is below the clouds, and escaped just when it's over 400,000 km above them (physics.stet).
 - **Moonlets are rocks that stay together.** A rock that's aloft is in a moonlet just when at least 10 rocks, counting itself, were seen in its clump at each of the last 25 hourly looks. So a chance meeting of loose rocks never makes one, and none has fewer than 10 rocks. Two such rocks are in the same moonlet just when they're in the same clump now (logbook.stet, flight.stet). A clump is just the rocks that a chain of links joins (clumps.stet). Whether two rocks are near enough to be linked is only tested.
-- **A second moon's launch makes and ends no moonlet among the old rocks.** They keep their looks, with one more for each hour of the wait, and the new moon starts as one moonlet of its own (logbook.stet, flight.stet).
-- **A second moon leaves at the first whole hour when its start is clear,** and isn't sent just when 24 hours aren't enough (flight.stet). That clear means no aloft rock within 25,000 km is only tested.
-- **Only the physics moves rocks.** A moon starts out moving and turning as one solid body (launch.stet). From then on, a flight's rocks are always those rocks after so many calls of one function, so the order, the clock and the counting have no say. A second moon is added to the old rocks just as those calls left them, so the two launches alone decide where every rock is (flight.stet). That function works out the rocks' pull on each other as a plain sum, by the same law everywhere in the sky (physics.stet). That it applies this pull and the other three forces correctly, and nothing else, is only tested.
+- **A second moon's launch makes and ends no moonlet among the old rocks.** They keep their looks, with one more for each hour of the delay and the wait, and the new moon starts as one moonlet of its own (logbook.stet, flight.stet).
+- **A second moon leaves at the first whole hour, from the end of its delay, when its start is clear.** So it never leaves early, and it isn't sent just when 24 more hours aren't enough. Its own clock then starts from 0, and its week is over at hour 168 (flight.stet). That clear means no aloft rock within 25,000 km is only tested, as is the wait that the page reports.
+- **Only the physics moves rocks.** A moon starts out moving and turning as one solid body (launch.stet). From then on, a flight's rocks are always those rocks after so many calls of one function, so the order, the clock and the counting have no say. A second moon is added to the old rocks just as those calls left them, so the two launches alone, with the second's delay, decide where every rock is. A sky that's run on for a delay is made by the same calls, however it was reached (flight.stet). That the page shows the one for the slider's hour is only tested. That function works out the rocks' pull on each other as a plain sum, by the same law everywhere in the sky (physics.stet). That it applies this pull and the other three forces correctly, and nothing else, is only tested.
 - **An order is filled just when the census has what the table above asks for,** and never by a sky with no ring and at most one moonlet (order.stet). Each wish's figure is read correctly from the census, and a percentage is the exact share, rounded down (wish.stet, material.stet).
 - **The page only asks for a mark with a portrait that fills its own order** (progress.stet). That the portrait is of the flight just ended, and that the mark goes on that order and no other, and is kept, is only tested. Stet's proofs about pages are experimental.
 
 ### Checked as it runs
 
-A portrait has to have 360 rocks for each of its moons, each of the right material and moon, and as many moons as its order takes. So no order is marked with the wrong number of moons. A portrait that doesn't is refused when it's read from the album, which leaves it saved and says how many it can't read.
+A portrait has to have 360 rocks for each of its moons, each of the right material and moon, as many moons as its order takes, and no delay on its first. So no order is marked with the wrong number of moons. A portrait that doesn't is refused when it's read from the album, which leaves it saved and says how many it can't read.
 
 ### Only tested
 
 - **A step is just the four forces.** forces.tests has a plain model of them, with its own numbers, and every rock has to end a step where the model has it. It's compared on four real flights (every step of the first 12 hours, and then about one an hour), on steps from the first day of generated launches and of a second moon that plows into a ring, and on small heaps at every height from the clouds to the edge of the sky.
 - **No touch is missed in a second week.** The physics then searches for collisions at each of a step's four ticks, and matches the model for pairs that meet at up to 60 km/s. A tick is 50 seconds, so a glancing blow can fall between two, and so could a head-on one at over about 23 km/s. The fastest meeting in the first 30 hours of 300 pairs of launches was under 18 km/s.
 - **A one-moon flight ends as it always has,** to the last digit for four launches. For that, one moon's rocks keep the quicker search, of those that begin a step within 4,000 km of each other. It could be a step late for a pair that closes at over about 15 km/s, but a sweep of the first two days of 7,600 launches found no such pair.
-- In an empty sky, a second moon does just what it does alone. The wait is tried on real skies, and on made-up ones at 25,000 km and at 24 hours.
+- **With no delay, a two-moon flight ends as it always has,** to the last digit for two pairs of launches.
+- In an empty sky, a second moon does just what it does alone, with a delay or without. The wait is tried on real skies, and on made-up ones at 25,000 km and at 24 hours, also after a delay.
 - What the forces do: Kepler's period, bounces, and angular momentum over a whole violent flight. Far from the planet, each moon holds together for a day at its fastest spin. A close pass breaks a moon that a distant one leaves whole, and loose rocks gather again beyond the ring.
 - Every hourly look of two real flights finds the same clumps as a plain flood fill.
 - A launch is aimed at the height, speed and spin that were chosen, and each order is filled by its hint's launches.
-- The page gives the same counts as the rules, however a flight is paused or paced. Two launches give the same counts whatever was tried before, and from a link. Throughout every page test, the flight is of the launches that are shown, a second moon is aimed at the sky that the first one left, and only a whole week is judged. A filled order outlasts a later miss, its portrait's deletion, another tab that finishes at the same time, and the loss of local storage that a crash can cause.
+- The page gives the same counts as the rules, however a flight is paused or paced. Two launches give the same counts whatever was tried before, and from a link. Throughout every page test, the flight is of the launches that are shown, a second moon is aimed at the sky that the first one left as it will be after the delay, and only a whole week is judged. A filled order outlasts a later miss, its portrait's deletion, another tab that finishes at the same time, and the loss of local storage that a crash can cause.
 - In the portraits of generated skies, no moonlet is behind the planet or another moonlet.
-- Tab reaches every button, the sky and the tally's bars. A link says that it's damaged if it's cut or loses a character anywhere after `order=`, unless what's left is another good link, such as one that ends with its first launch.
-- Portraits and marks that were saved before there were second moons still read.
-- At 390 by 700, every order's tab, the sky, the wishes, the moons and the first slider are in view without scrolling, unless the hint is open. A portrait's counts and launches are given again below it, in full-size text.
+- Tab reaches every button, the sky and the tally's bars. A link says that it's damaged if it's cut or loses a character anywhere after `order=`, unless what's left is another good link, such as one that ends with its first launch, or just before its delay.
+- Portraits and marks that were saved before there were second moons still read, and so do portraits from before there were delays. Each delay gets its own portrait, and comes back from its link and from "Use this launch".
+- At 390 by 700, every order's tab, the sky, the wishes, the moons and the first slider are in view without scrolling, unless the hint is open. Scrolling and Tab both reach the Delay slider, with the sky and its counts still in view. A filled two-moon order's buttons have one line each, there and at 1100 by 800. A portrait's counts and launches are given again below it, in full-size text.
 - Page tests also read back every order's wishes, the captions, the album, links, dragging, keys and a phone's layout, and sample the pixels of the moon, the ring and a portrait.
 
-The trails, the flashes and the labels on the canvas have only been looked at. So has the message for a second moon that can't be sent, with the limit lowered: no launch is known to cause it, and the longest wait after 1,300 likely ones was 6 hours.
+The trails, the flashes and the labels on the canvas have only been looked at. So has the message for a second moon that can't be sent, with the limit lowered: no launch is known to cause it, and the longest wait after 1,300 likely ones, with no delay, was 6 hours.
 
 ## The code
 
