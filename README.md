@@ -70,16 +70,19 @@ Each figure is the least that will do, unless it says otherwise, so The Marble a
 
 ### Proved
 
-These hold for every launch and every pair of launches, in any call that doesn't panic. The claims are in site/src/rules, apart from the last one.
+These hold for every launch and every pair of launches, unless the code panics. The claims are in the files named, in site/src/rules.
 
-- **Every rock keeps its material and its moon.** A flight always has 360 rocks for each moon that has been sent, each of the material that it started with, and listed under the moon that it came from. One that has fallen or escaped never changes again (flight.stet, physics.stet). Each moon's layers are only tested.
-- **Every rock is counted exactly once.** The census puts each rock under its own fate, material and moon, lists no empty moonlet, and adds up to the moons, material by material. At the end, just the rocks that the simulation has as fallen or escaped are counted that way (census.stet, flight.stet). After each step, a rock has fallen just when its center is below the clouds, and escaped just when it's over 400,000 km above them (physics.stet).
-- **Moonlets are rocks that stay together.** A rock that's aloft is in a moonlet just when at least 10 rocks, counting itself, were seen in its clump at each of the last 25 hourly looks. So a chance meeting of loose rocks never makes one, and none has fewer than 10 rocks. Two such rocks are in the same moonlet just when they're in the same clump now (logbook.stet, flight.stet). A clump is just the rocks that a chain of links joins (clumps.stet). Whether two rocks are near enough to be linked is only tested.
-- **A second moon's launch makes and ends no moonlet among the old rocks.** They keep their looks, with one more for each hour of the delay and the wait, and the new moon starts as one moonlet of its own (logbook.stet, flight.stet).
-- **A second moon leaves at the first whole hour, from the end of its delay, when its start is clear.** So it never leaves early, and it isn't sent just when 24 more hours aren't enough. Its own clock then starts from 0, and its week is over at hour 168 (flight.stet). That clear means no aloft rock within 25,000 km is only tested, as is the wait that the page reports.
-- **Only the physics moves rocks.** A moon starts out moving and turning as one solid body (launch.stet). From then on, a flight's rocks are always those rocks after so many calls of one function, so the order, the clock and the counting have no say. A second moon is added to the old rocks just as those calls left them, so the two launches alone, with the second's delay, decide where every rock is. A sky that's run on for a delay is made by the same calls, however it was reached (flight.stet). That the page shows the one for the slider's hour is only tested. That function works out the rocks' pull on each other as a plain sum, by the same law everywhere in the sky (physics.stet). That it applies this pull and the other three forces correctly, and nothing else, is only tested.
-- **An order is filled just when the census has what the table above asks for,** and never by a sky with no ring and at most one moonlet (order.stet). Each wish's figure is read correctly from the census, and a percentage is the exact share, rounded down (wish.stet, material.stet).
-- **The page only asks for a mark with a portrait that fills its own order** (progress.stet). That the portrait is of the flight just ended, and that the mark goes on that order and no other, and is kept, is only tested. Stet's proofs about pages are experimental.
+The proofs are about the rules, and not about what's on the screen. That the page flies the launches you chose, shows the right sky and counts, and judges an order only when its last week ends, is only tested. The proofs also take the simulation's own scale for hours and kilometers on trust, and Stet's proofs for pages are experimental.
+
+- **Every rock keeps its material and its moon.** A flight always has 360 rocks for each moon that has been sent. A rock that has fallen or escaped never changes again (flight.stet, physics.stet). That each moon has the right layers is only tested.
+- **Every rock is counted exactly once,** as ring, moonlet, fallen or escaped, under its own material and moon. The counts add up to the moons, material by material (census.stet, flight.stet).
+- **A rock has fallen just when its center is below the clouds,** and escaped just when it's over 400,000 km above them. That's settled after every step, and the week's final counts agree with it (physics.stet, flight.stet).
+- **Moonlets are rocks that stay together.** The sky is looked at every hour, and a clump is the rocks that a chain of near neighbors joins. A rock that's aloft is in a moonlet just when it and the same 9 or more others have shared a clump at every look for the last 24 hours. A moon counts as having been whole before its launch. So a chance meeting of loose rocks never makes a moonlet, and none has fewer than 10 rocks. Moonlets that are in one clump now count as one (logbook.stet, clumps.stet, flight.stet). Which rocks are near enough to be neighbors is only tested.
+- **A second moon starts as one moonlet of its own,** and sending it makes and ends no moonlet among the old rocks. The hourly looks go on through its delay and its wait, so the old moonlets can still change in those hours (logbook.stet, flight.stet).
+- **A second moon never leaves before its delay is over.** It leaves at the first whole hour from then when its start is clear, and is held back only if 24 more hours aren't enough. Its week then runs from hour 0 to hour 168 (flight.stet). That clear means no aloft rock within 25,000 km is only tested.
+- **Only the physics moves rocks.** A moon starts out moving and turning as one solid body (launch.stet). From then on, the same step of physics is repeated, also through a delay and a wait. So the launches alone, with the second's delay, decide where every rock is, and the order, the pace and the counting have no say (flight.stet). The rocks' pull on each other is worked out by one law everywhere in the sky (physics.stet). That a step applies this pull and the other three forces correctly, and nothing else, is only tested. So it's tested, and not proved, that only those forces break a moon.
+- **An order is filled just when the counts meet its row of the table above,** and never by a sky with no ring and at most one moonlet (order.stet). The figure for each thing that it asks for is read correctly from the counts, and a percentage is the exact share, rounded down (wish.stet, material.stet).
+- **Only a portrait that fills its order can earn a check mark** (site/src/progress.stet). That the portrait is of the flight just ended, and that the mark goes on that order and stays there, is only tested.
 
 ### Checked as it runs
 
