@@ -1,5 +1,7 @@
 import test_tabs { BrowserTab, TestColor, css, open_blank_tab, role, wait }
-import ../helpers { open_page, plan, send_and_skip, tab_to }
+import ../helpers { launch_of, open_page, plan, send_and_skip, tab_to }
+import ../paint/color
+import ../paint/still { Body }
 import ../rules/flight { Flight }
 import ../rules/launch { Launch, start }
 import ../rules/order { Order }
@@ -47,6 +49,43 @@ test "the finished sky shows the ring where its rocks are, and in their color" {
   expect distances[0] > 1.25
   expect ring.r > 120 and ring.r > ring.b + 50
   expect gap.r < 50
+}
+
+// Whether most of a moonlet's rocks can be seen, in their own colors, where a portrait has them.
+fn is_in_sight(tab: BrowserTab, finished: Still, moonlet: Body) -> Bool {
+  box = tab.bounding_box(canvas)
+  lens = Lens(finished.camera(), Vector { x: box.width, y: box.height })
+  angle = moonlet.angle_after(finished.best_time())
+  center = lens.pixel(moonlet.center.turned(angle))
+
+  // Small rocks overlap, and the later materials are painted on top.
+  seen = moonlet.members.sorted_by(member => -Int(member.material))[..10].count(member => {
+    pixel = center + camera.flipped(member.offset.turned(angle)) * 1.35 * lens.scale
+    (shown, own) = (tab.color_at(canvas, pixel.x, pixel.y), color.of_material(member.material))
+    misses = [F64(shown.r) - own.red, F64(shown.g) - own.green, F64(shown.b) - own.blue]
+    misses.all(miss => miss.abs() < 25.0)
+  })
+
+  seen >= 6
+}
+
+// The sizes of the moonlets that the finished sky shows, from the largest.
+fn moonlets_in_sight(tab: BrowserTab, finished: Still) -> List<Int> {
+  shown = finished.bodies.filter(body => body.is_moonlet() and is_in_sight(tab, finished, body))
+  shown.map(body => Int(body.members.size)).sorted().reversed()
+}
+
+test "with reduced motion, a moonlet that ended behind the planet is brought out, and stays out" {
+  set_time_limit(3m)
+  (code, sizes) = each(("gobstopper_24_78_-4", [51, 23, 11]), ("lychee_27_72_1", [45, 40, 21]))
+  finished = Still.of(Flight.finished(launch_of(code)).specks())
+  tab = open_page(address: "/?launch={code}")
+  tab.set_reduced_motion(true)
+  send_and_skip(tab)
+  for _ in 0..2 {
+    wait(4s)
+    expect moonlets_in_sight(tab, finished) == sizes
+  }
 }
 
 fn point_at(tab: BrowserTab, point: Vector) {
