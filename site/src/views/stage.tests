@@ -88,6 +88,28 @@ test "with reduced motion, a moonlet that ended behind the planet is brought out
   }
 }
 
+// Between them, these have from one moonlet to seven, near and far, and of every material.
+test "a sky that's made to stand still shows every moonlet, however long it had been turning" {
+  set_time_limit(3m)
+  code = each("pearl_100_70_0", "apricot_55_70_0", "lychee_45_70_5", "bonbon_49_120_-14")
+  flight = Flight.finished(launch_of(code))
+  sizes = flight.census().moonlets_by_size().map(mix => mix.total())
+  tab = open_page(address: "/?launch={code}")
+  send_and_skip(tab)
+  tab.set_frame_rate(4)
+  wait(4s)
+
+  // At one pixel for each of the page's, a far moonlet's rocks blur into each other.
+  tab.resize(1100, 800, pixel_ratio: 2.0)
+  for turning in [0s, 2s] {
+    tab.set_reduced_motion(false)
+    wait(turning)
+    tab.set_reduced_motion(true)
+    wait(500ms)
+    expect not sizes.is_empty() and moonlets_in_sight(tab, Still.of(flight.specks())) == sizes
+  }
+}
+
 fn point_at(tab: BrowserTab, point: Vector) {
   pixel = pixel_of(tab, camera.aiming, point)
   tab.point_at(canvas, pixel.x, pixel.y)
