@@ -19,6 +19,9 @@ import ./verdict { Verdict }
 live planned = Plan(game.launch)
 live result = if game.phase == :finished { some(Still.of(game.specks)) } else { none }
 
+// With reduced motion, the finished sky stands still at the moment that its portrait shows.
+live resting_time = @result.map(still => still.best_time()) else 0.0
+
 var eye = camera.aiming
 var flashes = Flashes()
 
@@ -43,7 +46,11 @@ fn advance(seconds: F64) {
   if hands.steered is some(view) { @eye = Camera { ..view, tilt: @eye.tilt } }
   if game.flight is some(flight) { @flashes.follow(flight.rocks, seconds) }
   if game.phase != :finished { @ring_time = 0.0 }
-  if Window.matches_media("(prefers-reduced-motion)") { return }
+  if Window.matches_media("(prefers-reduced-motion)") {
+    @ring_time = @resting_time
+    return
+  }
+
   @seconds_shown += seconds
   @moon_angle += game.launch.spin_rate() * 3.0 * seconds
   @ring_time += 0.7 * seconds
