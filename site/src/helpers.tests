@@ -1,6 +1,8 @@
 import test_tabs { BrowserTab, becomes_true, css, open_blank_tab, role }
+import ./rules/census { Census }
 import ./rules/flight { Flight }
 import ./rules/launch { Launch }
+import ./rules/material { Mix }
 
 // Every frame has to be drawn, so a low frame rate keeps the tests quick.
 pub fn open_page(address: Str = "/") -> BrowserTab {
@@ -57,6 +59,13 @@ pub fn flown(take flight: Flight) -> Flight {
 
   flight
 }
+
+// The ring, each moonlet from the largest, the fallen and the escaped.
+pub fn rows(census: Census) -> List<Mix> {
+  [census.ring] + census.moonlets_by_size() + [census.fallen, census.escaped]
+}
+
+pub fn counts(flight: Flight) -> List<Int> { rows(flight.census()).map(mix => mix.total()) }
 
 // Plans a launch from its code, and sends it as the second moon.
 pub fn send_second(tab: BrowserTab, code: Str) {

@@ -1,16 +1,8 @@
-import ../helpers { flown, launch_of, second_start }
-import ./census { Census }
+import ../helpers { counts, flown, launch_of, rows, second_start }
 import ./clumps { Sighting }
 import ./flight { Flight }
-import ./material { Material, Mix }
+import ./material { Material }
 import ./physics
-
-// The ring, each moonlet from the largest, the fallen and the escaped.
-fn rows(census: Census) -> List<Mix> {
-  [census.ring] + census.moonlets_by_size() + [census.fallen, census.escaped]
-}
-
-fn counts(flight: Flight) -> List<Int> { rows(flight.census()).map(mix => mix.total()) }
 
 test "a second moon joins the tally whole, and each moon's rocks are told apart" {
   set_time_limit(3m)
