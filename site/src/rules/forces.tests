@@ -3,7 +3,7 @@
 //
 // If a test here fails, the physics has gained, lost or changed a force. Don't copy the change into
 // the model unless README.md is to name it too.
-import ../helpers { second_start }
+import ../helpers { launch_of, second_start }
 import ./flight { Flight }
 import ./launch { Launch }
 import ./material { Material }
@@ -63,27 +63,52 @@ fn sped_up(rock: Rock, change: Vector) -> Rock {
   if rock.place == :aloft { Rock { ..rock, velocity: rock.velocity + change } } else { rock }
 }
 
+fn km_above_clouds(rock: Rock) -> F64 { (size(rock.position) - 1.0) * 50_000.0 }
+
 fn moved(rock: Rock, time: F64) -> Rock {
   if rock.place != :aloft { return rock }
   velocity = rock.velocity + (planet_gravity(rock) + haze(rock)) * time
-  position = rock.position + velocity * time
-  km_above_clouds = (size(position) - 1.0) * 50_000.0
-  place: Place = if km_above_clouds < 0.0 {
-    :fallen
-  } else if km_above_clouds > 400_000.0 {
-    :escaped
-  } else {
-    :aloft
+  flown = Rock { ..rock, position: rock.position + velocity * time, velocity }
+  if km_above_clouds(flown) < 0.0 { Rock { ..flown, place: :fallen } } else { flown }
+}
+
+// The rocks that a chain of near neighbors joins to this one, which is among them.
+fn clump_of(first: Int, sky: [Rock]) -> List<Rock> {
+  var found: List<Rock> = [sky[first]], others = sky[..first] + sky[first + 1..], next = 0
+  while next < found.size {
+    rock = found[next]
+    found.extend(others.filter(other => are_neighbors(rock, other)))
+    others.retain(other => not are_neighbors(rock, other))
+    next += 1
   }
 
-  Rock { ..rock, position, velocity, place }
+  found
+}
+
+fn are_neighbors(rock: Rock, other: Rock) -> Bool {
+  other.place == :aloft
+    and size(rock.position - other.position) < 1.5 * (rock.radius + other.radius)
+}
+
+// A clump of 10 or more escapes once all of it is over the line, and any other rock by itself.
+fn after_escapes(sky: [Rock]) -> List<Rock> {
+  var after: List<Rock> = sky, clump = List<Rock>()
+  for i, rock in sky {
+    if rock.place != :aloft or km_above_clouds(rock) <= 400_000.0 { continue }
+    if not clump.has(rock) { clump = clump_of(i, sky) }
+    if clump.size < 10 or clump.all(other => km_above_clouds(other) > 400_000.0) {
+      after[i].place = :escaped
+    }
+  }
+
+  after
 }
 
 // The rocks' gravity acts once in a step, and the other three forces at each of its four ticks.
 fn plain_step(before: [Rock]) -> List<Rock> {
   var sky = before.map(rock => sped_up(rock, rock_gravity(rock, before) * 0.08))
   for _ in 0..4 {
-    sky = sky.map(rock => moved(sped_up(rock, collisions(rock, sky) * 0.02), 0.02))
+    sky = after_escapes(sky.map(rock => moved(sped_up(rock, collisions(rock, sky) * 0.02), 0.02)))
   }
 
   sky
@@ -115,6 +140,18 @@ test "the steps of real flights are just the four forces" {
 
     // The model is slow, so after the first pass it only checks one step in each hour or so.
     if flight.hour() < 12 or flight.steps % 19 == 0 { expect stray(before, flight.rocks) is none }
+  }
+}
+
+// In the first, a moonlet hangs over the edge and comes back. In the second, one goes, with strays.
+test "in real flights, rocks escape at just the ticks that the model has them go" {
+  set_time_limit(3m)
+  var flight = Flight(launch_of(each("lychee_45_126_1", "lychee_55_80_15")))
+  while flight.hour() < 48 {
+    before = flight.rocks
+    flight.step()
+    has_lost_a_rock = flight.rocks.map(rock => rock.place) != before.map(rock => rock.place)
+    if has_lost_a_rock or flight.steps % 19 == 0 { expect stray(before, flight.rocks) is none }
   }
 }
 

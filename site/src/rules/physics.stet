@@ -3,6 +3,7 @@
 // planet's pull differing from one rock to the next.
 //
 // The planet's radius and mass are both 1, as is the constant of gravity.
+import ./escape
 import ./material { Material }
 import ./vector { Vector }
 
@@ -79,6 +80,7 @@ export fn after_step(take rocks: List<Rock>, search: Search = :each_step) -> Lis
 
     accelerate(edit rocks, pushed, tick_time)
     for edit rock in rocks { rock.fly() }
+    escape.let_go(edit rocks)
   }
 
   rocks
@@ -236,12 +238,14 @@ fn accelerate(edit rocks: List<Rock>, accelerations: [Vector], time: F64) {
 
 // Moves the rock on by one tick, under the planet's pull.
 fn Rock.fly(edit self) {
-  claim if old @place == :aloft { @is_placed_by_its_height() } else { identical(self, old self) }
+  claim if old @place == :aloft {
+    @place == if @position.length() < 1.0 { Place.fallen } else { Place.aloft }
+  } else {
+    identical(self, old self)
+  }
 
   if @place != :aloft { return }
   @velocity += planet_pull(@position, @velocity) * tick_time
   @position += @velocity * tick_time
-  distance = @position.length()
-  if distance < 1.0 { @place = :fallen }
-  if distance > edge { @place = :escaped }
+  if @position.length() < 1.0 { @place = :fallen }
 }
