@@ -21,8 +21,8 @@ It's written in Stet, whose pages are experimental. It has only been tried in Ch
 
 ## Settled by the owner
 
-1. **Two moonlets are one as soon as they touch,** even if they only brush at the last look, as in `bonbon_52_93_5`.
-2. **A loose rock that's lying on a moonlet is ring for its first day.** So `gobstopper_48_80_11` fills A Bit of Everything with a ring of 201, of which 3 are on moonlets.
+1. **Two moonlets are one as soon as they touch,** even if they only brush at the last look.
+2. **A loose rock that's lying on a moonlet is ring for its first day.** So it counts toward an order's ring.
 
 ## The orders
 
@@ -61,7 +61,8 @@ Each figure is the least that will do, unless it says otherwise, so The Marble a
 - **The forces** are the planet's gravity, the rocks' gravity on each other, their collisions, and a thin haze. The haze slows motion toward and away from the planet, and stands in for the thousands of orbits in which collisions would round off a real ring. The sky is flat, the planet doesn't move, and gravity between rocks is blurred over about two rocks' widths.
 - **A moonlet** is made of one or more groups, each of 10 or more rocks that have been in one clump at every hourly look for the last 24 hours. Two moonlets that meet are counted as one at once, since the player sees one body, so not all of a moonlet's rocks need have been together for a day. In `bonbon_87_77_12`, the moonlet of 27 is parts of 10 and 17 that were apart three hours before the end. The moon counts as having been whole before its launch. One that survives is a large moonlet, and a piece of 10 or more rocks that breaks off it is a moonlet at once.
 - **The ring** is every other rock that's still aloft, including a far straggler, and a loose one that has only just joined a moonlet.
-- **A rock has fallen** when its center goes below the clouds, and **escaped** when it's 400,000 km above them. Neither comes back.
+- **A rock has fallen** when its center goes below the clouds. It never comes back, and nor does one that has escaped.
+- **A clump of 10 or more rocks escapes as one,** as soon as all of them are over 400,000 km above the clouds. Until then all of them are aloft, however far out, and they move, show and count as any others do. Any other rock escapes by itself, as soon as it's that far out. A clump is the rocks that a chain of near neighbors joins at that moment, so it needn't be a moonlet. This goes for both weeks, a delay and a wait. A link from before this rule may give another flight now, but a saved portrait stays as it is until its launches are flown again.
 - **An order** is judged at the end of its last week, and percentages are rounded down. Changing to another order calls off a flight. A filled order stays filled, even if its portrait is deleted or the browser crashes.
 - **A portrait** is a long exposure. It spreads each ring rock's light round its orbit, enlarges the moonlets by about a third, and turns them along their orbits to get them clear of the planet and of each other. None of that changes a count.
 - **With reduced motion,** the finished sky stands still, with its moonlets where its portrait has them.
@@ -77,7 +78,8 @@ The proofs are about the rules, and not about what's on the screen. That the pag
 
 - **Every rock keeps its material and its moon.** A flight always has 360 rocks for each moon that has been sent. A rock that has fallen or escaped never changes again (flight.stet, physics.stet). That each moon has the right layers is only tested.
 - **Every rock is counted exactly once,** as ring, moonlet, fallen or escaped, under its own material and moon. The counts add up to the moons, material by material (census.stet, flight.stet).
-- **A rock has fallen just when its center is below the clouds,** and escaped just when it's over 400,000 km above them. That's settled after every step, and the week's final counts agree with it (physics.stet, flight.stet).
+- **A rock has fallen just when its center is below the clouds.** One that has escaped is over 400,000 km above them. One that's that far out and still aloft is in a clump of 10 or more, some of which isn't that far out. That's settled after every step, and the week's final counts agree with it (physics.stet, flight.stet).
+- **The edge of the sky never takes part of a clump of 10 or more rocks and leaves the rest.** It takes such a clump just when all of it is over the edge, takes any other rock just when that rock is, and moves none (escape.stet). That a step asks it after each of its four ticks, and lets no rock escape in any other way, is only tested.
 - **Moonlets are rocks that stay together.** The sky is looked at every hour, and a clump is the rocks that a chain of near neighbors joins. A rock that's aloft is in a moonlet just when it and the same 9 or more others have shared a clump at every look for the last 24 hours. A moon counts as having been whole before its launch. So a chance meeting of loose rocks never makes a moonlet, and none has fewer than 10 rocks. Moonlets that are in one clump now count as one (logbook.stet, clumps.stet, flight.stet). Which rocks are near enough to be neighbors is only tested.
 - **A second moon starts as one moonlet of its own,** and sending it makes and ends no moonlet among the old rocks. The hourly looks go on through its delay and its wait, so the old moonlets can still change in those hours (logbook.stet, flight.stet).
 - **A second moon never leaves before its delay is over.** It leaves at the first whole hour from then when its start is clear, and is held back only if 24 more hours aren't enough. Its week then runs from hour 0 to hour 168 (flight.stet). That clear means no aloft rock within 25,000 km is only tested.
@@ -91,10 +93,10 @@ A portrait has to have 360 rocks for each of its moons, each of the right materi
 
 ### Only tested
 
-- **A step is just the four forces.** forces.tests has a plain model of them, with its own numbers, and every rock has to end a step where the model has it. It's compared on four real flights (every step of the first 12 hours, and then about one an hour), on steps from the first day of generated launches and of a second moon that plows into a ring, and on small heaps at every height from the clouds to the edge of the sky.
+- **A step is just the four forces, and the edge.** forces.tests has a plain model of them, with its own numbers, and every rock has to end a step where the model has it. It's compared on four real flights (every step of the first 12 hours, and then about one an hour), on every step in which a rock is lost in the first two days of two more, on steps from the first day of generated launches and of a second moon that plows into a ring, and on small heaps at every height from the clouds to the edge of the sky.
 - **No touch is missed in a second week.** The physics then searches for collisions at each of a step's four ticks, and matches the model for pairs that meet at up to 60 km/s. A tick is 50 seconds, so a glancing blow can fall between two, and so could a head-on one at over about 23 km/s. The fastest meeting in the first 30 hours of 300 pairs of launches was under 18 km/s.
-- **A one-moon flight ends as it always has,** to the last digit for four launches. For that, one moon's rocks keep the quicker search, of those that begin a step within 4,000 km of each other. It could be a step late for a pair that closes at over about 15 km/s, but a sweep of the first two days of 7,600 launches found no such pair.
-- **With no delay, a two-moon flight ends as it always has,** to the last digit for two pairs of launches.
+- **A flight in which no clump of 10 or more reaches the edge ends as it always has,** to the last digit for four launches and two pairs. For that, one moon's rocks keep the quicker search, of those that begin a step within 4,000 km of each other. It could be a step late for a pair that closes at over about 15 km/s, but a sweep of the first two days of 7,600 launches found no such pair.
+- Each of the five moons comes back whole from a swing over the edge. A portrait that an earlier flight left keeps its counts, and its check mark outlasts a new flight that misses.
 - In an empty sky, a second moon does just what it does alone, with a delay or without. The wait is tried on real skies, and on made-up ones at 25,000 km and at 24 hours, also after a delay.
 - What the forces do: Kepler's period, bounces, and angular momentum over a whole violent flight. Far from the planet, each moon holds together for a day at its fastest spin. A close pass breaks a moon that a distant one leaves whole, and loose rocks gather again beyond the ring.
 - Every hourly look of two real flights finds the same clumps as a plain flood fill.
@@ -112,7 +114,7 @@ The trails, the flashes and the labels on the canvas have only been looked at. S
 
 | In site/src | What it has |
 |-|-|
-| rules/ | The moons, the forces, the counting and the orders, with no vars or views. physics.stet runs as Wasm. |
+| rules/ | The moons, the forces, the edge of the sky, the counting and the orders, with no vars or views. physics.stet runs as Wasm. |
 | paint/ | The camera, and everything that's drawn on a canvas. |
 | views/ | The markup, the styles and the pointer's handlers. |
 | game.stet, progress.stet, album.stet, links.stet | The state, and what's saved or shared. |

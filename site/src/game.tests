@@ -12,7 +12,7 @@ fn after_first_week(code: Str) -> BrowserTab {
 test "a second moon joins the first one's rocks, and each week gets a portrait" {
   set_time_limit(4m)
   tab = after_first_week("lychee_55_80_15")
-  expect tally(tab) == ["Ring 116", "Moonlet 1 162", "Fallen 1", "Escaped 81"]
+  expect tally(tab) == ["Ring 115", "Moonlet 1 163", "Fallen 1", "Escaped 81"]
   expect tab.texts(css(".tally h3")) == ["All 360 rocks"]
 
   tab.click("Add a second moon")
@@ -21,8 +21,8 @@ test "a second moon joins the first one's rocks, and each week gets a portrait" 
   tab.click("Pause")
   expect tab.texts(role(:timer)) == ["Day 1 of 7, 00:00"]
   expect tab.texts(css(".tally h3")) == ["All 720 rocks"]
-  expect tally(tab) == ["Ring 116", "Moonlet 1 360", "Moonlet 2 162", "Fallen 1", "Escaped 81"]
-  expect tab.texts(css(".tally li small")).join(" ") == "116 0 0 360 162 0 1 0 81 0"
+  expect tally(tab) == ["Ring 115", "Moonlet 1 360", "Moonlet 2 163", "Fallen 1", "Escaped 81"]
+  expect tab.texts(css(".tally li small")).join(" ") == "115 0 0 360 163 0 1 0 81 0"
   expect tab.texts(css(".sent p")) == [
     "First: Lychee, passing at 55,000 km. 8.0 km/s, 1.5 turns a day forward.",
     "Second: Pearl, passing at 100,000 km. 14.0 km/s, no spin.",

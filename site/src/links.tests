@@ -156,7 +156,7 @@ test "each delay gets its own portrait, whose link and whose launch set that del
   tab.click("Add a second moon")
   tab.click("Send the second moon")
   skip(tab)
-  expect tally(tab) == ["Ring 92", "Moonlet 1 600", "Fallen 4", "Escaped 24"]
+  expect tally(tab) == ["Ring 125", "Moonlet 1 565", "Fallen 6", "Escaped 24"]
   expect album_size(tab) == 2
 
   // The older portrait has no delay, and has to undo the one that's in the controls.

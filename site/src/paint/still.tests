@@ -64,10 +64,26 @@ fn Disk.meets(self, other: Disk) -> Bool {
   (@center - other.center).length() < @radius + other.radius
 }
 
-test "a portrait of two moonlets doesn't draw one on top of the other" {
+test "a portrait of several moonlets doesn't draw one on top of another" {
   flight = Flight.finished(Launch { moon: :gobstopper, height: 17, speed: 83, spin: -5 })
-  expect flight.census().moonlets.size == 2
+  expect flight.census().moonlets.size == 3
   expect is_every_moonlet_in_sight(Still.of(flight.specks()))
+}
+
+// Each moonlet is its center and its radius. Flights once left these skies, which albums still
+// have.
+test "a moonlet that ended behind the planet, or behind another, is brought into sight" {
+  moonlets = each(
+    [(1.6326, 2.4693, 0.1216), (3.5254, -1.718, 0.0726), (-0.4095, 2.3073, 0.0491)][..],
+    [(2.2173, 2.4509, 0.0767), (2.0516, 2.8391, 0.0561)][..],
+  )
+
+  var sky = List<Speck>()
+  for number, (x, y, radius) in moonlets {
+    for side in [-radius, radius] { sky.push(speck_at(x + side, y, :ice, :moonlet(number))) }
+  }
+
+  expect overlaps(Still.of(sky).bodies, 0.0) == 1 and is_every_moonlet_in_sight(Still.of(sky))
 }
 
 // Each number is a share of its range, in 255ths.

@@ -44,6 +44,22 @@ pub fn look(rocks: [Rock]) -> List<Sighting> {
   })
 }
 
+// A clump whose own rocks haven't changed is still together, whatever has become of the others.
+pub proof fn a_clump_outlasts_the_others(before: [Rock], after: [Rock], rock: Int) {
+  require after.size == before.size and 0 <= rock < before.size and before[rock].place == :aloft
+  require look(before) returns _ and look(after) returns _
+
+  spec was = look(before)
+  spec now = look(after)
+
+  require every i in 0..before.size { was[i] != was[rock] or identical(after[i], before[i]) }
+
+  claim every i in 0..before.size { was[i] != was[rock] or now[i] == now[rock] }
+
+  spec sides = range_list(0, before.size).map(i => was[i] == was[rock] and now[i] == now[rock])
+  prove cuts_no_link(sides, before)
+}
+
 spec fn cuts_no_link(sides: [Bool], rocks: [Rock]) -> Bool {
   sides.size == rocks.size and every a, rock in rocks {
     every b in 0..a {

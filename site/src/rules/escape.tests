@@ -2,6 +2,46 @@ import ../helpers { counts, flown, launch_of, second_start }
 import ./flight { Flight }
 import ./moon { Moon }
 import ./order { Order }
+import ./vector { Vector }
+
+// A row of touching rocks that points away from the planet, with so many on each side of the edge.
+fn row(inside: Size, outside: Size, y: F64 = 0.0) -> List<Rock> {
+  List.filled_by(inside + outside, i => Rock {
+    material: :ice,
+    radius: 0.01,
+    position: Vector { x: 9.01 + 0.02 * F64(i - inside), y },
+    velocity: Vector {},
+  })
+}
+
+fn escapes(take rocks: List<Rock>) -> Int {
+  let_go(edit rocks)
+  rocks.count(rock => rock.place == :escaped)
+}
+
+test "a clump of 10 goes whole or not at all, and one of 9 goes a rock at a time" {
+  expect [row(1, 9), row(9, 1), row(1, 200), row(0, 10)].map(it => escapes(it)) == [0, 0, 0, 10]
+  expect [row(1, 8), row(8, 1), row(0, 9), row(0, 1)].map(it => escapes(it)) == [8, 1, 9, 1]
+}
+
+test "a clump holds only its own rocks, and not a stray or a clump that's close beside it" {
+  expect escapes(row(5, 5) + row(0, 1, y: 0.029)) == 0
+  expect escapes(row(5, 5) + row(0, 1, y: 0.031)) == 1
+  expect escapes(row(5, 5) + row(0, 10, y: 0.031)) == 10
+}
+
+test "a rock that has escaped neither comes back nor makes up a clump's ten" {
+  var rocks = row(5, 5)
+  rocks[9].place = :escaped
+  expect escapes(rocks) == 5
+}
+
+test "a clump that has hung over the edge loses its outer rocks as soon as it breaks there" {
+  var rocks = row(10, 4)
+  expect escapes(rocks) == 0
+  rocks[10].position.y = 0.5
+  expect escapes(rocks) == 4
+}
 
 fn km_above_clouds(flight: Flight) -> F64 {
   farthest = flight.rocks.map(rock => rock.position.length()).max() else panic("there's no rock")

@@ -61,8 +61,10 @@ test "no rocks pass through each other, even in the most violent flight" {
   for hour in 1..=48 {
     fly_until(hour, edit flight)
     aloft = flight.rocks.filter(rock => rock.place == :aloft)
+    seen = clumps.look(aloft)
     for i, rock in aloft {
-      expect 1.0 <= rock.position.length() <= physics.edge
+      expect 1.0 <= rock.position.length()
+      expect rock.position.length() <= physics.edge or seen.count(it => it == seen[i]) >= 10
       expect aloft[..i].all(other => (other.position - rock.position).length() > 0.005)
     }
   }
@@ -92,13 +94,19 @@ fn fingerprint(code: Str) -> F64 {
   flight.rocks.sum(rock => rock.position.x + rock.position.y)
 }
 
-// These are from before there were second moons. Old links and portraits rely on them.
-test "a one-moon flight ends just where it always has" {
+// All but one of these lose strays. Old links and portraits rely on such flights.
+test "a one-moon flight in which no large clump reaches the edge ends just where it always has" {
   set_time_limit(2m)
-  expect fingerprint("lychee_55_80_15") == 1115.1531804879028
-  expect fingerprint("gobstopper_18_105_8") == 668.9787818108736
+  expect fingerprint("apricot_51_112_1") == -265.13178476001787
+  expect fingerprint("bonbon_13_81_0") == 94.8227941017939
   expect fingerprint("lychee_5_70_-15") == 53.7303818169952
   expect fingerprint("pearl_25_70_0") == -127.04660587294492
+}
+
+test "a one-moon flight in which one does ends just where it has since clumps were kept whole" {
+  set_time_limit(2m)
+  expect fingerprint("lychee_55_80_15") == 1118.3035145906942
+  expect fingerprint("gobstopper_18_105_8") == 878.4931521634095
 }
 
 const any_launch = Launch { moon: :pearl, height: 30, speed: 80, spin: 0 }

@@ -7,7 +7,7 @@ import ./escape
 import ./material { Material }
 import ./vector { Vector }
 
-// A rock that goes this far from the planet's center has escaped.
+// A rock can only escape when it's this far from the planet's center. escape.stet has the rule.
 pub const edge = 9.0
 
 // Collisions are over so quickly that they're worked out in several ticks for each step.
@@ -63,6 +63,7 @@ export fn after_step(take rocks: List<Rock>, search: Search = :each_step) -> Lis
   claim every i, rock in old rocks { identical(result[i].radius, rock.radius) }
   claim every i, rock in old rocks { rock.place == :aloft or identical(result[i], rock) }
   claim every i, rock in old rocks { rock.place != :aloft or result[i].is_placed_by_its_height() }
+  claim escape.leaves_only_held_rocks(result)
 
   Survey { pulls, neighbors } = take survey(rocks)
   accelerate(edit rocks, pulls, step_time)
@@ -72,6 +73,8 @@ export fn after_step(take rocks: List<Rock>, search: Search = :each_step) -> Lis
         or (tick == 0 and rocks[i].place == :aloft)
         or rocks[i].is_placed_by_its_height()
     }
+
+    invariant tick == 0 or escape.leaves_only_held_rocks(rocks)
 
     pushed = match search {
       :each_step => pushes(rocks, neighbors)
@@ -89,7 +92,7 @@ export fn after_step(take rocks: List<Rock>, search: Search = :each_step) -> Lis
 // The clouds are 1 from the planet's center, and 400,000 km above them is 9.
 spec fn Rock.is_placed_by_its_height(self) -> Bool {
   (@place == :fallen) == (@position.length() < 1.0)
-    and (@place == :escaped) == (@position.length() > 9.0)
+    and (@place != :escaped or @position.length() > 9.0)
 }
 
 // How each rock is accelerated by the others' gravity, and which pairs are close enough to collide.

@@ -7,11 +7,11 @@ import ./physics
 test "a second moon joins the tally whole, and each moon's rocks are told apart" {
   set_time_limit(3m)
   first = Flight.finished(launch_of("lychee_55_80_15"))
-  expect counts(first) == [116, 162, 1, 81]
+  expect counts(first) == [115, 163, 1, 81]
 
   second = first.with_second(launch_of("pearl_100_140_0")) else panic("it wasn't sent")
   expect second.hours_waited() == 0 and second.rocks[..360] == first.rocks
-  expect counts(second) == [116, 360, 162, 1, 81]
+  expect counts(second) == [115, 360, 163, 1, 81]
   expect Material.all.map(material => rows(second.census()).sum(mix => mix.of(material)))
     == [540, 0, 90, 90]
 
@@ -23,8 +23,8 @@ test "in an empty sky, a second moon does just what it does alone" {
   set_time_limit(3m)
   second = flown(second_start("pearl_100_140_0", "lychee_55_80_15"))
   expect second.rocks[360..] == Flight.finished(launch_of("lychee_55_80_15")).rocks
-  expect counts(second) == [116, 162, 1, 441]
-  expect rows(second.census()).map(mix => mix.from(:second)) == [116, 162, 1, 81]
+  expect counts(second) == [115, 163, 1, 441]
+  expect rows(second.census()).map(mix => mix.from(:second)) == [115, 163, 1, 81]
 }
 
 test "a second moon waits whole hours for its start to clear, while the old rocks carry on" {
@@ -99,11 +99,18 @@ fn fingerprint(first: Str, second: Str) -> F64 {
   flown(second_start(first, second)).rocks.sum(rock => rock.position.x + rock.position.y)
 }
 
-// These are from before there were delays, and the second of them waits 2 hours.
-test "with no delay, a two-moon flight ends just where it always has" {
+// Both lose strays. Old links and portraits rely on such flights.
+test "a two-moon flight in which no large clump reaches the edge ends just where it always has" {
   set_time_limit(4m)
-  expect fingerprint("pearl_25_70_0", "apricot_25_70_0") == -45.06265118024062
-  expect fingerprint("bonbon_78_81_4", "pearl_45_75_10") == 505.16638886664583
+  expect fingerprint("pearl_94_70_-13", "lychee_73_78_13") == 1418.5164905688127
+  expect fingerprint("lychee_74_99_-3", "pearl_44_85_-3_24h") == -1890.7425200588639
+}
+
+// The second of these waits 2 hours.
+test "a two-moon flight in which one does ends just where it has since clumps were kept whole" {
+  set_time_limit(4m)
+  expect fingerprint("pearl_25_70_0", "apricot_25_70_0") == -236.46479385145972
+  expect fingerprint("bonbon_78_81_4", "pearl_45_75_10") == 507.02397332544297
 }
 
 test "a delay runs the sky on by just so many hours, at once or an hour at a time" {
@@ -124,5 +131,5 @@ test "in an empty sky, a delayed moon does just what it does alone" {
   set_time_limit(3m)
   second = flown(second_start("pearl_100_140_0", "lychee_55_80_15_24h"))
   expect second.rocks[360..] == Flight.finished(launch_of("lychee_55_80_15")).rocks
-  expect counts(second) == [116, 162, 1, 441]
+  expect counts(second) == [115, 163, 1, 441]
 }

@@ -1,10 +1,12 @@
 import json
 import test_tabs { BrowserTab, becomes_true, css, role, wait }
-import ../helpers { open_page, plan, send_and_skip }
+import ../helpers { launch_of, open_page, plan, send_and_skip, tally }
 import ../paint/camera { Lens }
 import ../paint/still { Still }
+import ../rules/census { Speck }
 import ../rules/flight { Flight }
 import ../rules/launch { Launch }
+import ../rules/logbook { Fate }
 import ../rules/order { Order }
 import ../rules/vector { Vector }
 
@@ -142,6 +144,41 @@ test "every saved portrait is either shown or counted as unreadable, and stays s
   expect captions(tab) == ["One icy moonlet and no ring"]
   expect tab.texts(css(".album p")) == ["5 portraits are saved, but this page can't read them."]
   for i, text in damaged { expect tab.stored_file("portraits/{i}")?.text() == text }
+}
+
+// The fates that an earlier version gave `lychee_45_126_1`, whose first 90 rocks are iron.
+table earlier_fate(index: Int) -> Fate {
+  0..=43 or 90..=133 => :moonlet(0)
+  134..=229          => :ring
+  230..=231          => :fallen
+  _                  => :escaped
+}
+
+test "a portrait stays as it was saved until its launch is flown again, and its mark stays then" {
+  set_time_limit(2m)
+  launch = launch_of("lychee_45_126_1")
+  rocks = Flight(launch).specks()
+  specks = List.filled_by(360, i => Speck { ..rocks[i], fate: earlier_fate(i) })
+  portrait = Portrait { order: :ice_and_ink, launch, specks, taken: Clock.now() }
+  tab = open_page()
+  tab.store_file("portraits/ice_and_ink-lychee_45_126_1", json.encode(portrait).bytes)
+  tab.store_file("filled/ice_and_ink", `"ice_and_ink"`.bytes)
+  tab.reload()
+  tab.click("Album")
+  tab.click(css(".album small", text: "Ice and Ink · filled"))
+  expect tab.name_of(css("#portrait"))
+    .ends_with("96 in the ring, 88 in moonlets, 2 fallen, 174 escaped.")
+
+  tab.click("Use this launch")
+  send_and_skip(tab)
+  expect tally(tab) == ["Ring 70", "Moonlet 1 243", "Fallen 2", "Escaped 45"]
+  expect tab.texts(css(".outcome"))[0].starts_with("Not yet")
+
+  wait(1s)
+  tab.reload()
+  expect tab.is_visible(role(:tab, "Ice and Ink, filled"))
+  tab.click("Album")
+  expect tab.texts(css(".album li small")) == ["Ice and Ink"]
 }
 
 test "a long album only paints a thumbnail when it comes into view" {

@@ -2,6 +2,7 @@
 import widgets/dialog
 import widgets/shortcuts { Command }
 import ../game
+import ../rules/escape { smallest_kept_whole }
 import ../rules/flight { clearance_km }
 import ../rules/launch { longest_delay }
 import ../rules/logbook { smallest_moonlet }
@@ -56,7 +57,9 @@ pub view Help() {
         <dt>"Fallen"</dt>
         <dd>"It hit the planet."</dd>
         <dt>"Escaped"</dt>
-        <dd>"It went more than 400,000 km above the clouds."</dd>
+        <dd>
+          "It went more than 400,000 km above the clouds. A clump of {smallest_kept_whole} or more escapes as one, once all of its rocks are that far out. Until then they're all still in orbit."
+        </dd>
       </dl>
       <p>
         "In free play and the last three orders, you can add a second moon to the sky that the first one left. Its Delay slider lets that sky run on for up to {longest_delay} hours first. After that it waits until no rock is within {clearance_km.with_commas()} km of its start, and then gets a week of its own."

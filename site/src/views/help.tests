@@ -25,6 +25,7 @@ test "the help gives the real distance for an escape, and keeps keys from the ga
   tab.press("?")
   expect (edge - 1.0) * F64(planet_km) == 400_000.0
   expect tab.has_text(css(".fates"), "400,000 km")
+  expect tab.has_text(css(".fates"), "A clump of 10 or more escapes as one")
   tab.press("s")
   tab.click("Got it")
   expect tab.is_visible("Send the moon") and not tab.is_visible(role(:dialog))

@@ -77,7 +77,7 @@ fn moonlets_in_sight(tab: BrowserTab, finished: Still) -> List<Int> {
 
 test "with reduced motion, a moonlet that ended behind the planet is brought out, and stays out" {
   set_time_limit(3m)
-  (code, sizes) = each(("gobstopper_24_78_-4", [51, 23, 11]), ("lychee_27_72_1", [45, 40, 21]))
+  (code, sizes) = each(("gobstopper_24_78_-4", [48, 22, 15]), ("lychee_27_72_1", [46, 40, 21]))
   finished = Still.of(Flight.finished(launch_of(code)).specks())
   tab = open_page(address: "/?launch={code}")
   tab.set_reduced_motion(true)
