@@ -1,7 +1,6 @@
 // Draws a finished planet, with its ring and its moonlets.
 import browser
 import math { pi }
-import ../rules/physics { edge }
 import ../rules/planet { Planet }
 import ./camera { Lens, flipped }
 import ./color
@@ -35,14 +34,15 @@ fn paint_bands(pen: Pen, lens: Lens, bands: [Band], half: Half, exposure: F64) {
   }
 
   pen.scale(lens.scale, lens.scale * lens.flattening)
-  light = pen.create_radial_gradient(0, 0, 0, 0, 0, edge)
+  rim = F64(bands.size) * still.band_width
+  light = pen.create_radial_gradient(0, 0, 0, 0, 0, rim)
   for number, band in bands {
-    light.add_color_stop(F64(number) * still.band_width / edge, band.color.css(alpha: band.opacity))
+    light.add_color_stop(F64(number) * still.band_width / rim, band.color.css(alpha: band.opacity))
   }
 
   pen.global_alpha = exposure
   pen.fill_style = light
-  pen.fill_rect(-edge, -edge, 2.0 * edge, 2.0 * edge)
+  pen.fill_rect(-rim, -rim, 2.0 * rim, 2.0 * rim)
   if half == :far { paint_shadow(pen) }
   pen.restore()
 }

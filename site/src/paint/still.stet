@@ -26,8 +26,18 @@ pub data Still { bands: List<Band>, bodies: List<Body> }
 
 pub fn Still.of(specks: [Speck]) -> Still { Still { bands: bands(specks), bodies: bodies(specks) } }
 
+// A clump can hold a rock aloft beyond the edge, but no chain of rocks could reach this far.
+const out_of_reach = 6.0 * edge
+
+// The bands go to the edge of the sky, or to where the light of a ring rock beyond it has faded.
+fn band_count(specks: [Speck]) -> Size {
+  ring = specks.filter(speck => speck.fate == :ring)
+  farthest = ring.map(speck => speck.position.length()).max() else 0.0
+  ((farthest + 12.0 * band_width).clamp(edge, out_of_reach) / band_width).round().to_int_clamped()
+}
+
 fn bands(specks: [Speck]) -> List<Band> {
-  count = (edge / band_width).to_int_clamped()
+  count = band_count(specks)
   var weights = List.filled(count, 0.0), sums = List.filled(count, Color {})
   for speck in specks {
     if speck.fate != :ring { continue }

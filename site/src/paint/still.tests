@@ -23,6 +23,27 @@ test "only ring rocks make bands, each at its own distance and in its own color"
   expect [50, 125, 250, 449].all(band => found[band].opacity == 0.0)
 }
 
+test "a ring rock makes its band however far out a clump holds it, and the light ends past it" {
+  band = each(440..=500)
+  found = Still.of([speck_at(F64(band) * 0.02, 0.0, :ice, :ring)]).bands
+  expect found[band].opacity > 0.02 and found.last()?.opacity == 0.0
+}
+
+test "a portrait has all of a whole moon that ends its week across the edge" {
+  moon = Launch { moon: :apricot, height: 100, speed: 111, spin: 0 }.rocks()
+  result =
+    Still.of(moon.map(rock => speck_at(rock.position.x - 3.2, rock.position.y, :ice, :moonlet(0))))
+  [body] = result.bodies else panic("it isn't one body")
+  lens = Lens(result.camera(), Vector { x: 900.0, y: 530.0 })
+  for time in 0..180 {
+    center = lens.pixel(body.center.turned(body.angle_after(F64(time))))
+    for member in body.members {
+      pixel = center + member.offset * 1.35 * lens.scale
+      expect 0.0 < pixel.x < 900.0 and 0.0 < pixel.y < 530.0
+    }
+  }
+}
+
 test "each rock that's still in orbit is drawn once, and the camera takes in the moonlet" {
   result = Still.of(specks)
   expect result.bodies.map(body => body.members.map(it => it.index)) == [[0], [1], [2, 3]]
