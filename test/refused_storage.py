@@ -13,10 +13,26 @@ import threading
 import time
 
 CHROMIUM = os.environ.get("CHROME") or os.environ.get("CHROME_PATH") or shutil.which("chromium")
+NOTES = ".album :is(.empty, .unreadable)"
 REFUSED = (
-    "This browser won't let the album be opened. Any portraits in it are still saved, "
-    "so allow this site's storage and reload the page to see them."
+    "This browser won't let the album be opened. To see the portraits that you saved before, "
+    "allow this site's storage and reload the page."
 )
+
+# Each of these is run before the page loads, and makes another step of reading the album fail.
+THROW = "() => { throw new DOMException('refused', 'SecurityError') }"
+REFUSALS = [
+    "Object.defineProperty(window, 'indexedDB', { value: undefined })",
+    f"Object.defineProperty(window, 'indexedDB', {{ get: {THROW} }})",
+    f"IDBFactory.prototype.open = {THROW}",
+    f"IDBDatabase.prototype.transaction = {THROW}",
+    """const begin = IDBDatabase.prototype.transaction
+    IDBDatabase.prototype.transaction = function (...all) {
+      const transaction = begin.apply(this, all)
+      queueMicrotask(() => transaction.abort())
+      return transaction
+    }""",
+]
 
 
 class Tab:
@@ -68,7 +84,7 @@ class Tab:
 
 
 @contextlib.contextmanager
-def visit(query="", is_blocked=False):
+def visit(query="", is_blocked=False, refusal=""):
     """Starts Chromium on the one profile. `is_blocked` is the setting that blocks sites' data."""
     setting = {"default_content_setting_values": {"cookies": 2 if is_blocked else 1}}
     (profile / "Default").mkdir(exist_ok=True)
@@ -80,6 +96,7 @@ def visit(query="", is_blocked=False):
     browser = subprocess.Popen(command, stdin=subprocess.PIPE, stdout=subprocess.PIPE, bufsize=0)
     try:
         tab = Tab(browser)
+        tab.call("Page.addScriptToEvaluateOnNewDocument", source=refusal)
         tab.call("Page.navigate", url=f"http://127.0.0.1:{server.server_port}/{query}")
         yield tab
     finally:
@@ -102,14 +119,14 @@ def expect_the_marble():
     with visit() as tab:
         tab.open_album()
         tab.expect(".album li small", ["The Marble · filled", "Pearl, then Lychee"])
-        tab.expect(".album p", [])
+        tab.expect(NOTES, [])
         assert len(tab.texts(".stamp.filled")) == 1
 
 
 def block_the_sites_data():
     with visit("?order=first_ring&launch=pearl_25_70_0", is_blocked=True) as tab:
         tab.open_album()
-        tab.expect(".album p", [REFUSED])
+        tab.expect(NOTES, [REFUSED])
         tab.run("document.querySelector('.album .close').click()")
 
         # The game goes on, and a new portrait doesn't pass for the whole album.
@@ -117,7 +134,14 @@ def block_the_sites_data():
         tab.expect(".outcome", ["Order filled"])
         tab.open_album()
         tab.expect(".album li small", ["A First Ring · filled"])
-        tab.expect(".album p", [REFUSED])
+        tab.expect(NOTES, [REFUSED])
+
+
+def refuse_in_other_ways():
+    for refusal in REFUSALS:
+        with visit(refusal=refusal) as tab:
+            tab.open_album()
+            tab.expect(NOTES, [REFUSED])
 
 
 class Site(http.server.SimpleHTTPRequestHandler):
@@ -132,5 +156,6 @@ with tempfile.TemporaryDirectory(ignore_cleanup_errors=True) as folder:
     profile = pathlib.Path(folder)
     fill_the_marble()
     expect_the_marble()
+    refuse_in_other_ways()
     block_the_sites_data()
     expect_the_marble()
