@@ -12,7 +12,7 @@ It's written in Stet, whose pages are experimental. It has only been tried in Ch
 
     stet run --watch                  # serves it at http://127.0.0.1:8080
     stet prove --thorough             # proves the claims
-    stet test --thorough --scripts    # runs the tests, which need Chromium
+    stet test --thorough --scripts    # runs the tests, which need Chromium and Python
     stet release                      # writes the site to site/dist
 
 ## A question for the owner
@@ -66,6 +66,7 @@ Each figure is the least that will do, unless it says otherwise, so The Marble a
 - **An order** is judged at the end of its last week, and percentages are rounded down. Changing to another order calls off a flight. A filled order stays filled, even if its portrait is deleted or the browser crashes.
 - **A portrait** is a long exposure. It spreads each ring rock's light round its orbit, enlarges the moonlets by about a third, and turns them along their orbits to get them clear of the planet and of each other. None of that changes a count.
 - **With reduced motion,** the finished sky stands still, with its moonlets where its portrait has them.
+- **If the browser won't let the album be read,** the album says so, and the game goes on. What was saved comes back when the browser allows it and the page is reloaded.
 - **A link** that's damaged says so. If only its order is damaged, its launch is still set up, in free play. So is a launch that names no order.
 
 ## Its rules
@@ -104,6 +105,7 @@ A portrait has to have 360 rocks for each of its moons, each of the right materi
 - The page gives the same counts as the rules, however a flight is paused or paced. Two launches give the same counts whatever was tried before, and from a link. Throughout every page test, the flight is of the launches that are shown, a second moon is aimed at the sky that the first one left as it will be after the delay, and only a whole week is judged. A filled order outlasts a later miss, its portrait's deletion, another tab that finishes at the same time, and the loss of local storage that a crash can cause.
 - In the portraits of generated skies, no moonlet is behind the planet or another moonlet. With reduced motion, every moonlet of six finished skies is read back from the canvas.
 - Tab reaches every button, the sky and the tally's bars. A link says that it's damaged if it's cut or loses a character anywhere after `order=`, unless what's left is another good link, such as one that ends with its first launch, or just before its delay.
+- The album says that it can't be opened when Chromium is set to block the site's data, and at five other refusals. A portrait and its mark outlast them all (test/refused_storage.py).
 - Portraits and marks that were saved before there were second moons still read, and so do portraits from before there were delays. Each delay gets its own portrait, and comes back from its link and from "Use this launch".
 - At 390 by 700, every order's tab, the sky, the wishes, the moons and the first slider are in view without scrolling, unless the hint is open. Scrolling and Tab both reach the Delay slider, with the sky and its counts still in view. A filled two-moon order's buttons have one line each, there and at 1100 by 800. A portrait's counts and launches are given again below it, in full-size text.
 - Page tests also read back every order's wishes, the captions, the album, links, dragging, keys and a phone's layout, and sample the pixels of the moon, the ring and a portrait.

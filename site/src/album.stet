@@ -13,6 +13,9 @@ pub live unreadable_count = @saved.unreadable.size
 
 pub live is_loading = @saved.is_loading
 
+// The browser won't let the saved portraits be read, so `portraits` has only this visit's.
+pub live is_refused = @saved.is_unavailable
+
 pub fn keep(portrait: Portrait) { @saved.set(portrait.name(), portrait) }
 
 pub action discard(portrait: Portrait) {

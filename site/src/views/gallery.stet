@@ -27,7 +27,11 @@ view Album() {
       <h2>"Album"</h2>
       <CloseButton label="Close the album" on.close={@is_album_open = false}/>
     </header>
-    if album.unreadable_count == 1 {
+    if album.is_refused {
+      <p class="unreadable">
+        "This browser won't let the album be opened. To see the portraits that you saved before, allow this site's storage and reload the page."
+      </p>
+    } else if album.unreadable_count == 1 {
       <p class="unreadable">"1 portrait is saved, but this page can't read it."</p>
     } else if album.unreadable_count > 1 {
       <p class="unreadable">
