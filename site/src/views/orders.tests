@@ -1,4 +1,4 @@
-import test_tabs { BrowserTab, becomes_true, css, role, wait }
+import test_tabs { BrowserTab, becomes_true, css, open_blank_tab, role, wait }
 import ../helpers {
   album_size, labels_fit, open_page, plan, send_and_skip, send_second, skip, tally,
 }
@@ -314,4 +314,27 @@ test "a hint for the second moon keeps the sky only if the hint's first launch l
   expect tab.is_visible("Send the second moon") and tab.is_checked("Apricot")
   expect tab.texts(css(".reading"))
     == ["100,000 km", "7.0 km/s", "1.0 turns a day backward", "No delay"]
+}
+
+test "on a small phone that's on its side, The Marble's three buttons have one line each" {
+  set_time_limit(3m)
+  tab = open_blank_tab()
+  tab.add_touch_screen()
+  tab.resize(667, 375)
+  tab.set_frame_rate(10)
+  tab.visit("/?order=marble&launch=pearl_94_70_-13&second=lychee_73_78_13")
+  send_and_skip(tab)
+  tab.tap("Add a second moon")
+  tab.tap("Send the second moon")
+  skip(tab)
+  expect tab.texts(css(".desk footer button")) == ["Start over", "Aim again", "Next order"]
+  for (width, height) in [(667, 375), (640, 360), (568, 320)] {
+    tab.resize(width, height)
+    expect tab.bounding_boxes(css(".desk footer button span")).all(label => label.height < 20.0)
+    expect not tab.overflows_horizontally(css(".desk footer"))
+    buttons = tab.bounding_boxes(css(".desk footer button"))
+    expect buttons.all(
+      button => button.y == buttons[0].y and button.y + button.height <= F64(height)
+    )
+  }
 }
