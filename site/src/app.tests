@@ -1,5 +1,5 @@
 import test_tabs { BrowserTab, becomes_true, css, role, wait }
-import ./helpers { open_page, plan, send_and_skip, skip, tab_to, tally }
+import ./helpers { labels_fit, open_page, plan, send_and_skip, skip, tab_to, tally }
 import ./rules/flight { Flight }
 import ./rules/launch { Launch }
 
@@ -92,6 +92,29 @@ fn is_in_view(tab: BrowserTab, target: Str) -> Bool {
 }
 
 const first_screen = css("[role=tab], #sky, .wishes li, .moons label, [aria-label='Closest pass']")
+
+// The Marble's tests have the three buttons of a filled two-moon order.
+test "the desk's buttons have one line each on every screen, at each stage of a game" {
+  set_time_limit(3m)
+  tab = open_page(address: "/?order=first_ring&launch=pearl_25_70_0")
+  expect labels_fit(tab)
+  send_and_skip(tab)
+  expect tab.is_visible("Next order") and labels_fit(tab)
+
+  tab.visit("/?launch=pearl_100_140_0")
+  for (send, next) in [
+    ("Send the moon", "Add a second moon"),
+    ("Send the second moon", "Start over"),
+  ] {
+    expect labels_fit(tab)
+    tab.click(send)
+    tab.click("Pause")
+    expect labels_fit(tab)
+    skip(tab)
+    expect labels_fit(tab)
+    tab.click(next)
+  }
+}
 
 test "a phone shows all the orders, the moons and a slider without scrolling, for every order" {
   set_time_limit(2m)

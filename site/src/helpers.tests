@@ -82,13 +82,21 @@ pub fn album_size(tab: BrowserTab) -> Int {
   size
 }
 
-// Whether each button at the foot of the desk has its label on one line, on a desktop and a phone.
+// Phones on their sides, from the smallest, and then upright phones and a desktop.
+const screens = [
+  (568, 320), (640, 360), (667, 375), (701, 390), (320, 568), (390, 700), (1100, 800),
+]
+
+// Whether the buttons at the foot of the desk are in one row on every screen, each with its whole
+// label on one line.
 pub fn labels_fit(tab: BrowserTab) -> Bool {
-  [(390, 700), (1100, 800)].all(((width, height)) => {
+  screens.all(((width, height)) => {
     tab.resize(width, height)
+    buttons = tab.bounding_boxes(css(".desk footer button"))
     labels = tab.bounding_boxes(css(".desk footer button span"))
     not labels.is_empty()
-      and labels.all(label => label.height < 20.0)
+      and labels.all(label => label.height < 20.0 and label.y == labels[0].y)
+      and List.filled_by(labels.size, i => labels[i].width < buttons[i].width).all(fits => fits)
       and not tab.overflows_horizontally(css(".desk footer"))
   })
 }
