@@ -107,7 +107,8 @@ A portrait has to have 360 rocks for each of its moons, each of the right materi
 - Tab reaches every button, the sky and the tally's bars. A link says that it's damaged if it's cut or loses a character anywhere after `order=`, unless what's left is another good link, such as one that ends with its first launch, or just before its delay.
 - The album says that it can't be opened when Chromium is set to block the site's data, and at five other refusals. A portrait and its mark outlast them all (test/refused_storage.py).
 - Portraits and marks that were saved before there were second moons still read, and so do portraits from before there were delays. Each delay gets its own portrait, and comes back from its link and from "Use this launch".
-- At 390 by 700, every order's tab, the sky, the wishes, the moons and the first slider are in view without scrolling, unless the hint is open. Scrolling and Tab both reach the Delay slider, with the sky and its counts still in view. A filled two-moon order's buttons have one line each, there and at 1100 by 800. A portrait's counts and launches are given again below it, in full-size text.
+- At 390 by 700, every order's tab, the sky, the wishes, the moons and the first slider are in view without scrolling, unless the hint is open. Scrolling and Tab both reach the Delay slider, with the sky and its counts still in view. A portrait's counts and launches are given again below it, in full-size text.
+- The desk's buttons are in one row, with one line each, at every stage of a game. That's tried on seven screens, down to 568 by 320 and 320 by 568.
 - Page tests also read back every order's wishes, the captions, the album, links, dragging, keys and a phone's layout, and sample the pixels of the moon, the ring and a portrait.
 
 The trails, the flashes and the labels on the canvas have only been looked at. So has the message for a second moon that can't be sent, with the limit lowered: no launch is known to cause it, and the longest wait after 1,300 likely ones, with no delay, was 6 hours.
