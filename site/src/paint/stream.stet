@@ -6,7 +6,7 @@ import ../rules/physics { Rock }
 import ../rules/vector { Vector }
 import ./camera { Lens }
 import ./color
-import ./pen { Pen, circle, glow, label }
+import ./pen { Pen, glow }
 import ./rubble { Grain }
 
 // `ahead` is the time since the last step, and `specks` has the rocks' fates.
@@ -43,31 +43,6 @@ fn paint_trails(pen: Pen, lens: Lens, rocks: [Rock], time: F64) {
 
     pen.stroke_style = color.of_material(material).css(alpha: 0.11)
     pen.stroke()
-  }
-}
-
-// Circles each moonlet, and says how many rocks it has.
-pub fn mark_moonlets(pen: Pen, lens: Lens, rocks: [Rock], specks: [Speck], ahead: F64) {
-  var members = Map<Int, List<Vector>>()
-  for index, speck in specks {
-    if speck.fate is :moonlet(clump) {
-      rock = rocks[index]
-      members.get_or_insert(clump, []).push(lens.pixel(rock.position + rock.velocity * ahead))
-    }
-  }
-
-  for _, pixels in members {
-    center = vector.mean(pixels)
-    radius = (pixels.map(pixel => (pixel - center).length()).max() else 0.0) + 7.0
-
-    // A circle round a moonlet that's being drawn out into a stream would only be clutter.
-    if radius > 0.04 * F64(pixels.size).sqrt() * lens.scale + 7.0 { continue }
-    pen.begin_path()
-    circle(pen, center, radius)
-    pen.line_width = 1
-    pen.stroke_style = color.gold.css(alpha: 0.45)
-    pen.stroke()
-    label(pen, "{pixels.size}", center - Vector { y: radius + 9.0 }, color.gold, alpha: 0.9)
   }
 }
 

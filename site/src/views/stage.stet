@@ -3,6 +3,7 @@ import browser
 import extra/zoomable/buttons
 import ../game
 import ../paint/camera { Camera, Lens }
+import ../paint/marks
 import ../paint/pen { Pen }
 import ../paint/plan { Plan }
 import ../paint/rings
@@ -81,7 +82,7 @@ fn paint(context: Pen, lens: Lens) {
   if game.phase == :aiming {
     if game.is_second_moon and game.flight is some(flight) {
       stream.paint_rocks(context, lens, flight.rocks, game.specks, 0.0)
-      stream.mark_moonlets(context, lens, flight.rocks, game.specks, 0.0)
+      marks.paint(context, marks.of(lens, flight.rocks, game.specks, 0.0))
     }
 
     @planned.paint(context, lens, @seconds_shown, @moon_angle)
@@ -89,7 +90,7 @@ fn paint(context: Pen, lens: Lens) {
     ahead = game.step_due * physics.step_time
     stream.paint_rocks(context, lens, flight.rocks, game.specks, ahead)
     if game.hour >= 20 {
-      stream.mark_moonlets(context, lens, flight.rocks, game.specks, ahead)
+      marks.paint(context, marks.of(lens, flight.rocks, game.specks, ahead))
     }
 
     @flashes.paint(context, lens, flight.rocks)
