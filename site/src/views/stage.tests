@@ -1,4 +1,4 @@
-import test_tabs { BrowserTab, TestColor, css, open_blank_tab, role, wait }
+import test_tabs { BoundingBox, BrowserTab, TestColor, css, open_blank_tab, role, wait }
 import ../helpers { launch_of, open_page, plan, send_and_skip, tab_to }
 import ../paint/color
 import ../paint/still { Body }
@@ -266,4 +266,37 @@ test "the delay's slider shows the rocks where they'll be at its hour, standing 
 
     before = rocks[200].position
   }
+}
+
+// Whether gold ink crosses the middle of a number that's written at this pixel.
+fn has_ink(tab: BrowserTab, pixel: Vector) -> Bool {
+  List.filled_by(48, i => pixel + Vector { x: F64(i % 16 - 8), y: F64(i / 16 - 1) }).any(spot => {
+    shown = tab.color_at(canvas, spot.x, spot.y)
+    shown.r > 150 and shown.r > shown.g > shown.r - 60 and shown.g > shown.b + 40
+  })
+}
+
+// The numbers that are on the canvas and clear of the words over it, from the largest.
+fn numbers_to_read(tab: BrowserTab, sky: Flight) -> List<Int> {
+  box = tab.bounding_box(canvas)
+  words = tab.bounding_boxes(css(".tip, .counts"))
+  lens = Lens(camera.aiming_among(sky.rocks), Vector { x: box.width, y: box.height })
+  readable = marks.of(lens, sky.rocks, sky.specks(), 0.0).filter(mark => {
+    (x, y) = (box.x + mark.number.x - 8.0, box.y + mark.number.y - 6.0)
+    number = BoundingBox { x, y, width: 16.0, height: 12.0 }
+    not words.any(other => other.overlaps(number)) and has_ink(tab, mark.number)
+  })
+
+  readable.map(mark => mark.count).sorted().reversed()
+}
+
+test "on a phone that's on its side, both moonlets' numbers can be read after a day's delay" {
+  set_time_limit(2m)
+  tab = open_page(address: "/?launch=pearl_25_70_0")
+  tab.resize(700, 390)
+  send_and_skip(tab)
+  tab.click("Add a second moon")
+  tab.type("Delay", "24")
+  wait(5s)
+  expect numbers_to_read(tab, Flight.finished(launch_of("pearl_25_70_0")).delayed(24)) == [34, 15]
 }
