@@ -3,6 +3,7 @@ import browser
 import ../rules/census { Speck }
 import ../rules/physics { Rock }
 import ../rules/vector { Vector }
+import ./area { Area }
 import ./camera { Lens }
 import ./color
 import ./pen { Pen, circle, label }
@@ -11,7 +12,7 @@ import ./pen { Pen, circle, label }
 pub data Mark { count: Int, center: Vector, radius: F64, number: Vector }
 
 // `ahead` is the time since the last step, and `specks` has the rocks' fates.
-pub fn of(lens: Lens, rocks: [Rock], specks: [Speck], ahead: F64) -> List<Mark> {
+pub fn in_flight(lens: Lens, rocks: [Rock], specks: [Speck], ahead: F64) -> List<Mark> {
   var members = Map<Int, List<Vector>>()
   for index, speck in specks {
     if speck.fate is :moonlet(clump) {
@@ -24,6 +25,10 @@ pub fn of(lens: Lens, rocks: [Rock], specks: [Speck], ahead: F64) -> List<Mark> 
   members.values()
     .map(pixels => around(pixels))
     .filter(mark => mark.radius <= 0.04 * F64(mark.count).sqrt() * lens.scale + 7.0)
+}
+
+pub fn while_aiming(lens: Lens, rocks: [Rock], specks: [Speck], _taken: [Area]) -> List<Mark> {
+  in_flight(lens, rocks, specks, 0.0)
 }
 
 fn around(pixels: [Vector]) -> Mark {

@@ -3,6 +3,7 @@ import browser
 import ../rules/launch { Launch, fastest, highest, lowest, slowest, start }
 import ../rules/vector { Vector }
 import ../words
+import ./area { Area }
 import ./camera { Lens }
 import ./color { gold }
 import ./pen { Pen, circle, glow, label }
@@ -50,6 +51,26 @@ pub fn Plan.dragged(self, knob: Knob, point: Vector) -> Launch {
   }
 }
 
+fn Plan.height_label(self, lens: Lens) -> Vector {
+  pass = lens.pixel(@pass())
+  Vector { x: min(pass.x + 38.0, lens.size.x - 40.0), y: pass.y + 22.0 }
+}
+
+fn Plan.speed_label(self, lens: Lens) -> Vector {
+  lens.pixel(@arrow_tip()) + Vector { x: -14.0, y: 26.0 }
+}
+
+// Where the moon with its spin's arrow, the two knobs and their labels are drawn.
+pub fn Plan.areas(self, lens: Lens) -> List<Area> {
+  [
+    Area { center: lens.pixel(start), radius: 0.54 * lens.scale },
+    Area { center: lens.pixel(@pass()), radius: 10.0 },
+    Area { center: lens.pixel(@arrow_tip()), radius: 10.0 },
+    Area.of_label(words.height(@launch), @height_label(lens)),
+    Area.of_label(words.speed(@launch), @speed_label(lens)),
+  ]
+}
+
 // `seconds` has been passing while the page was open, and `angle` is how far the moon has turned.
 pub fn Plan.paint(self, pen: Pen, lens: Lens, seconds: F64, angle: F64) {
   @paint_path(pen, lens, seconds)
@@ -89,14 +110,12 @@ fn Plan.paint_height(self, pen: Pen, lens: Lens) {
 
   pass = lens.pixel(@pass())
   paint_handle(pen, lens.pixel(@pass() / @pass().length()), pass)
-  beside = Vector { x: min(pass.x + 38.0, lens.size.x - 40.0), y: pass.y + 22.0 }
-  label(pen, words.height(@launch), beside, gold)
+  label(pen, words.height(@launch), @height_label(lens), gold)
 }
 
 fn Plan.paint_speed(self, pen: Pen, lens: Lens) {
-  tip = lens.pixel(@arrow_tip())
-  paint_handle(pen, lens.pixel(start), tip)
-  label(pen, words.speed(@launch), tip + Vector { x: -14.0, y: 26.0 }, gold)
+  paint_handle(pen, lens.pixel(start), lens.pixel(@arrow_tip()))
+  label(pen, words.speed(@launch), @speed_label(lens), gold)
 }
 
 // A line with a knob at its end.

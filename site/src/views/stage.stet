@@ -82,7 +82,7 @@ fn paint(context: Pen, lens: Lens) {
   if game.phase == :aiming {
     if game.is_second_moon and game.flight is some(flight) {
       stream.paint_rocks(context, lens, flight.rocks, game.specks, 0.0)
-      marks.paint(context, marks.of(lens, flight.rocks, game.specks, 0.0))
+      marks.paint(context, marks.while_aiming(lens, flight.rocks, game.specks, []))
     }
 
     @planned.paint(context, lens, @seconds_shown, @moon_angle)
@@ -90,7 +90,7 @@ fn paint(context: Pen, lens: Lens) {
     ahead = game.step_due * physics.step_time
     stream.paint_rocks(context, lens, flight.rocks, game.specks, ahead)
     if game.hour >= 20 {
-      marks.paint(context, marks.of(lens, flight.rocks, game.specks, ahead))
+      marks.paint(context, marks.in_flight(lens, flight.rocks, game.specks, ahead))
     }
 
     @flashes.paint(context, lens, flight.rocks)

@@ -1,5 +1,6 @@
 import test_tabs { BoundingBox, BrowserTab, TestColor, css, open_blank_tab, role, wait }
 import ../helpers { launch_of, open_page, plan, send_and_skip, tab_to }
+import ../paint/area { Area }
 import ../paint/color
 import ../paint/still { Body }
 import ../rules/flight { Flight }
@@ -276,12 +277,18 @@ fn has_ink(tab: BrowserTab, pixel: Vector) -> Bool {
   })
 }
 
-// The numbers that are on the canvas and clear of the words over it, from the largest.
+// The numbers that are on the canvas and clear of the words over it, from the largest. The second
+// moon's launch has to be as it began, a copy of the first.
 fn numbers_to_read(tab: BrowserTab, sky: Flight) -> List<Int> {
   box = tab.bounding_box(canvas)
   words = tab.bounding_boxes(css(".tip, .counts"))
   lens = Lens(camera.aiming_among(sky.rocks), Vector { x: box.width, y: box.height })
-  readable = marks.of(lens, sky.rocks, sky.specks(), 0.0).filter(mark => {
+  taken = Plan(sky.launch).areas(lens) + words.map(line => {
+    half = Vector { x: line.width, y: line.height } / 2.0
+    Area { center: Vector { x: line.x - box.x, y: line.y - box.y } + half, half }
+  })
+
+  readable = marks.while_aiming(lens, sky.rocks, sky.specks(), taken).filter(mark => {
     (x, y) = (box.x + mark.number.x - 8.0, box.y + mark.number.y - 6.0)
     number = BoundingBox { x, y, width: 16.0, height: 12.0 }
     not words.any(other => other.overlaps(number)) and has_ink(tab, mark.number)
@@ -299,4 +306,20 @@ test "on a phone that's on its side, both moonlets' numbers can be read after a 
   tab.type("Delay", "24")
   wait(5s)
   expect numbers_to_read(tab, Flight.finished(launch_of("pearl_25_70_0")).delayed(24)) == [34, 15]
+}
+
+test "a drawn-out moonlet's number, and those near the words, can be read on screens of each kind" {
+  set_time_limit(3m)
+  (code, delay) = each(("bonbon_81_75_11", 3), ("pearl_25_70_0", 24))
+  sky = Flight.finished(launch_of(code)).delayed(delay)
+  tab = open_page(address: "/?launch={code}")
+  send_and_skip(tab)
+  tab.click("Add a second moon")
+  tab.type("Delay", "{delay}")
+  wait(5s)
+  for (width, height) in [(568, 320), (320, 568), (620, 510), (801, 501), (1100, 800)] {
+    tab.resize(width, height)
+    wait(200ms)
+    expect numbers_to_read(tab, sky) == sky.census().moonlets_by_size().map(mix => mix.total())
+  }
 }
