@@ -46,7 +46,8 @@ Each figure is the least that will do, unless it says otherwise, so The Marble a
 ## A second moon
 
 - **It's aimed** with the usual controls while the sky stands still, and starts where the first did. There's no third.
-- **It can be delayed** by 0 to 24 whole hours from the end of the first week, with a slider that the first moon doesn't have. The sky shows the first moon's rocks as they'll be at that hour, with their moonlets marked and a line of their counts. Those hours pass at once. The launch's words then end with its delay, as in "Delayed 3 hours."
+- **It can be delayed** by 0 to 24 whole hours from the end of the first week, with a slider that the first moon doesn't have. The sky shows the first moon's rocks as they'll be at that hour, with a line of their counts. Those hours pass at once. The launch's words then end with its delay, as in "Delayed 3 hours."
+- **Every moonlet is marked** while it's aimed, whatever its shape, with a circle and its number. The number goes above the circle, or else in the nearest place that's clear of the words, the planet, the launch and the other marks. In a window that's 500 pixels high or less, the sentence above the sky is left out.
 - **The delay is part of the second launch.** It begins at 0, and stays where it's put, as the other sliders do. A two-moon order's hint puts it back to 0, and free play's hint leaves it alone.
 - **It waits** if, when its delay is over, any aloft rock's center is within 25,000 km of its start. The sky runs on, a whole hour at a time, until none is. Those hours pass at once too, and the page says how many there were, not counting the delay. If 24 aren't enough, the page says so, nothing is sent, and the sky stays as it was shown.
 - **It gets a full week,** whatever its delay and its wait. In it, all the rocks pull on and hit each other alike, however fast they meet.
@@ -103,6 +104,7 @@ A portrait has to have 360 rocks for each of its moons, each of the right materi
 - Every hourly look of two real flights finds the same clumps as a plain flood fill.
 - A launch is aimed at the height, speed and spin that were chosen, and each order is filled by its hint's launches.
 - The page gives the same counts as the rules, however a flight is paused or paced. Two launches give the same counts whatever was tried before, and from a link. Throughout every page test, the flight is of the launches that are shown, a second moon is aimed at the sky that the first one left as it will be after the delay, and only a whole week is judged. A filled order outlasts a later miss, its portrait's deletion, another tab that finishes at the same time, and the loss of local storage that a crash can cause.
+- While a second moon is aimed, the numbers are the tally's, and each is in the clear. That's tried at every delay after four flights, and on generated moonlets of any shape, at six sizes. The numbers of two skies are also found on the page's canvas.
 - In the portraits of generated skies, no moonlet is behind the planet or another moonlet. With reduced motion, every moonlet of six finished skies is read back from the canvas.
 - Tab reaches every button, the sky and the tally's bars. A link says that it's damaged if it's cut or loses a character anywhere after `order=`, unless what's left is another good link, such as one that ends with its first launch, or just before its delay.
 - The album says that it can't be opened when Chromium is set to block the site's data, and at five other refusals. A portrait and its mark outlast them all (test/refused_storage.py).
@@ -111,7 +113,7 @@ A portrait has to have 360 rocks for each of its moons, each of the right materi
 - The desk's buttons are in one row, with one line each, at every stage of a game. That's tried on seven screens, down to 568 by 320 and 320 by 568.
 - Page tests also read back every order's wishes, the captions, the album, links, dragging, keys and a phone's layout, and sample the pixels of the moon, the ring and a portrait.
 
-The trails, the flashes and the labels on the canvas have only been looked at. So has the message for a second moon that can't be sent, with the limit lowered: no launch is known to cause it, and the longest wait after 1,300 likely ones, with no delay, was 6 hours.
+The trails, the flashes and the other labels on the canvas have only been looked at. So has the message for a second moon that can't be sent, with the limit lowered: no launch is known to cause it, and the longest wait after 1,300 likely ones, with no delay, was 6 hours.
 
 ## The code
 

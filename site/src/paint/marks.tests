@@ -94,10 +94,7 @@ test "at every delay after a real flight, every moonlet's number can be read on 
 // A line of rocks, from a tight heap to a long stream. Each number is a share of its range.
 data Streak { height: u8, bearing: u8, length: u8, slant: u8, rocks: u8 }
 
-test "moonlets of any shape, anywhere in the sky, all have numbers that can be read" (
-  streaks: List<Streak>,
-  aimed: Launch,
-) {
+fn faults_among(streaks: [Streak], aimed: Launch) -> List<Text> {
   var rocks = List<Rock>(), specks = List<Speck>()
   for number, streak in streaks {
     count = 10 + Int(streak.rocks) / 2
@@ -112,5 +109,17 @@ test "moonlets of any shape, anywhere in the sky, all have numbers that can be r
   }
 
   plan = Plan(aimed)
-  for screen in Screen.all { expect fault(rocks, specks, plan, screen) is none }
+  Screen.all.filter_map(screen => fault(rocks, specks, plan, screen))
+}
+
+test "moonlets of any shape, anywhere in the sky, all have numbers that can be read" (
+  streaks: List<Streak>,
+  aimed: Launch,
+) {
+  expect faults_among(streaks, aimed) == []
+}
+
+test "there's room for the numbers of as many moonlets as a moon can make, all in one place" {
+  heap = Streak { height: each(0, 255), bearing: each(0, 2, 3), length: 0, slant: 0, rocks: 0 }
+  expect faults_among(List.filled(36, heap), launch_of("pearl_5_70_0")) == []
 }

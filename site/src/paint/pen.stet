@@ -2,7 +2,7 @@
 import browser
 import math { tau }
 import ../rules/vector { Vector }
-import ./color { Color }
+import ./color { Color, space }
 
 pub type Pen = CanvasRenderingContext2D
 
@@ -36,9 +36,24 @@ pub fn glow(pen: Pen, center: Vector, inner: F64, outer: F64, color: Color, alph
 }
 
 pub fn label(pen: Pen, text: Str, center: Vector, color: Color, alpha: F64 = 1.0) {
+  use_label_font(pen)
+  pen.fill_style = color.css(alpha: alpha)
+  pen.fill_text(text, center.x, center.y)
+}
+
+// A dark border to put a label on, which keeps what's behind it out of the letters.
+pub fn outline(pen: Pen, text: Str, center: Vector) {
+  pen.save()
+  use_label_font(pen)
+  pen.line_width = 4
+  pen.line_join = :round
+  pen.stroke_style = space.css(alpha: 0.85)
+  pen.stroke_text(text, center.x, center.y)
+  pen.restore()
+}
+
+fn use_label_font(pen: Pen) {
   pen.font = "12px system-ui, sans-serif"
   pen.text_align = :center
   pen.text_baseline = :middle
-  pen.fill_style = color.css(alpha: alpha)
-  pen.fill_text(text, center.x, center.y)
 }

@@ -21,3 +21,6 @@ canvas:focus-visible { outline: 2px solid var(--gold); outline-offset: -2px }
   .stage:has(.counts) canvas { height: calc(100% - 1.25rem) }
   .counts { inset: auto 0 0; font-size: 0.8rem; line-height: 1.25rem }
 }
+
+/* On a phone's side, the sentence would cover the first moon's rocks. */
+@media (max-height: 500px) { .stage:has(.counts) .tip { display: none } }

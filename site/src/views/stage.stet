@@ -2,6 +2,7 @@
 import browser
 import extra/zoomable/buttons
 import ../game
+import ../paint/area { Area }
 import ../paint/camera { Camera, Lens }
 import ../paint/marks
 import ../paint/pen { Pen }
@@ -79,12 +80,12 @@ fn paint(context: Pen, lens: Lens) {
   }
 
   sky.paint_planet(context, lens, planet)
-  if game.phase == :aiming {
-    if game.is_second_moon and game.flight is some(flight) {
-      stream.paint_rocks(context, lens, flight.rocks, game.specks, 0.0)
-      marks.paint(context, marks.while_aiming(lens, flight.rocks, game.specks, []))
-    }
-
+  if game.phase == :aiming and game.is_second_moon and game.flight is some(flight) {
+    stream.paint_rocks(context, lens, flight.rocks, game.specks, 0.0)
+    @planned.paint(context, lens, @seconds_shown, @moon_angle)
+    taken = words_over_the_sky() + @planned.areas(lens)
+    marks.paint(context, marks.while_aiming(lens, flight.rocks, game.specks, taken))
+  } else if game.phase == :aiming {
     @planned.paint(context, lens, @seconds_shown, @moon_angle)
   } else if game.flight is some(flight) {
     ahead = game.step_due * physics.step_time
@@ -95,6 +96,14 @@ fn paint(context: Pen, lens: Lens) {
 
     @flashes.paint(context, lens, flight.rocks)
   }
+}
+
+// Where the styles have put the tip and the counts. The canvas starts at the stage's corner.
+fn words_over_the_sky() -> List<Area> {
+  document.query_selector_all(".stage > p").map(line => {
+    half = Vector { x: F64(line.offset_width), y: F64(line.offset_height) } / 2.0
+    Area { center: Vector { x: F64(line.offset_left), y: F64(line.offset_top) } + half, half }
+  })
 }
 
 pub view Stage() {

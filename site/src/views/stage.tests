@@ -1,6 +1,5 @@
 import test_tabs { BoundingBox, BrowserTab, TestColor, css, open_blank_tab, role, wait }
 import ../helpers { launch_of, open_page, plan, send_and_skip, tab_to }
-import ../paint/area { Area }
 import ../paint/color
 import ../paint/still { Body }
 import ../rules/flight { Flight }
