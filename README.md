@@ -15,14 +15,12 @@ It's written in Stet, whose pages are experimental. It has only been tried in Ch
     stet test --thorough --scripts    # runs the tests, which need Chromium and Python
     stet release                      # writes the site to site/dist
 
-## A question for the owner
-
-**What if rocks are in the way at the hour that the player chose?** For now, the moon still waits for its start to clear, so it can leave later than its delay says. The wait's 24 hours are counted from the end of the delay.
-
 ## Settled by the owner
 
 1. **Two moonlets are one as soon as they touch,** even if they only brush at the last look.
 2. **A loose rock that's lying on a moonlet is ring for its first day.** So it counts toward an order's ring.
+3. **If rocks are in the way at the chosen hour, the second moon waits,** and its 24 hours count from the end of the delay. Free play's hint leaves the delay alone.
+4. **A moonlet that's being drawn out into a stream counts as one** while its rocks are one chain.
 
 ## The orders
 
