@@ -206,8 +206,8 @@ fn is_in_the_way(rock: Rock) -> Bool {
     and (rock.position - start).length() <= F64(clearance_km) / F64(launch.planet_km)
 }
 
-// Two moons' rocks can meet too fast for the quick search. One moon's keep it, so that every old
-// link still gives the same flight.
+// Two moons' rocks can meet too fast for the quick search. One moon's keep it, since another
+// search could change the flights of old links.
 fn Flight.search(self) -> Search {
   claim (result == :each_step) == (@second is none)
 
