@@ -11,7 +11,7 @@ fn aiming_second(order: Str, first: Str) -> BrowserTab {
 }
 
 fn delay(tab: BrowserTab) -> Text { tab.texts(css(".reading"))[3] }
-fn counts(tab: BrowserTab) -> Text { tab.texts(css(".counts")).join("") }
+fn counts_line(tab: BrowserTab) -> Text { tab.texts(css(".counts")).join("") }
 
 // Each row of the tally, as its rocks from the first moon and from the second.
 fn origins(tab: BrowserTab) -> List<Text> {
@@ -21,12 +21,12 @@ fn origins(tab: BrowserTab) -> List<Text> {
 test "only a second moon has a delay, and looking ahead doesn't change how it ends with none" {
   set_time_limit(4m)
   tab = open_page(address: "/?order=free_play&launch=pearl_25_70_0")
-  expect tab.texts(css(".slider b")) == ["Closest pass", "Speed", "Spin"] and counts(tab) == ""
+  expect tab.texts(css(".slider b")) == ["Closest pass", "Speed", "Spin"] and counts_line(tab) == ""
   send_and_skip(tab)
   tab.click("Add a second moon")
   expect tab.texts(css(".slider b")) == ["Closest pass", "Speed", "Spin", "Delay"]
   expect delay(tab) == "No delay"
-  expect counts(tab) == "302 in the ring, 48 in moonlets, 5 fallen, 5 escaped"
+  expect counts_line(tab) == "302 in the ring, 48 in moonlets, 5 fallen, 5 escaped"
 
   // Looking ahead changes nothing.
   for (hours, reading) in [(1, "1 hour"), (24, "24 hours"), (2, "2 hours"), (0, "No delay")] {
@@ -34,7 +34,7 @@ test "only a second moon has a delay, and looking ahead doesn't change how it en
     expect delay(tab) == reading and tab.attribute("Delay", "aria-valuetext") == reading
   }
 
-  expect counts(tab) == "302 in the ring, 48 in moonlets, 5 fallen, 5 escaped"
+  expect counts_line(tab) == "302 in the ring, 48 in moonlets, 5 fallen, 5 escaped"
   send_second(tab, "apricot_25_70_0")
   skip(tab)
   expect tab.texts(css(".tally b")) == ["486", "35", "28", "24", "22", "21", "61", "43"]
@@ -45,11 +45,11 @@ test "a moon that's delayed 24 hours starts in the sky that was shown, and gets 
   set_time_limit(4m)
   tab = aiming_second("free_play", "pearl_25_70_0")
   tab.type("Delay", "24")
-  expect counts(tab) == "301 in the ring, 49 in moonlets, 5 fallen, 5 escaped"
+  expect counts_line(tab) == "301 in the ring, 49 in moonlets, 5 fallen, 5 escaped"
 
   send_second(tab, "apricot_25_70_0_24h")
   tab.click("Pause")
-  expect tab.texts(role(:timer)) == ["Day 1 of 7, 00:00"] and counts(tab) == ""
+  expect tab.texts(role(:timer)) == ["Day 1 of 7, 00:00"] and counts_line(tab) == ""
   expect tally(tab)
     == ["Ring 301", "Moonlet 1 360", "Moonlet 2 34", "Moonlet 3 15", "Fallen 5", "Escaped 5"]
   expect tab.texts(css(".sent p")) == [
@@ -112,7 +112,7 @@ test "the delay outlasts the other controls, free play's hint, starting over and
   send_and_skip(tab)
   tab.click("Add a second moon")
   expect delay(tab) == "24 hours"
-  expect counts(tab) == "0 in the ring, 0 in moonlets, 0 fallen, 360 escaped"
+  expect counts_line(tab) == "0 in the ring, 0 in moonlets, 0 fallen, 360 escaped"
 
   tab.click("Hint")
   tab.click("Start over, and set up both moons")

@@ -1,8 +1,47 @@
+// What several files of tests share: first for the rules, and then for the page.
 import test_tabs { BrowserTab, becomes_true, css, open_blank_tab, role }
 import ./rules/census { Census }
 import ./rules/flight { Flight }
 import ./rules/launch { Launch }
-import ./rules/material { Mix }
+import ./rules/material { Material, Mix }
+import ./rules/physics { Place, Rock }
+import ./rules/vector { Vector }
+
+pub fn launch_of(code: Str) -> Launch { Launch.from_code(code) else panic("that's no launch") }
+
+// The second moon at its start.
+pub fn second_start(first: Str, second: Str) -> Flight {
+  sky = Flight.finished(launch_of(first)).delayed(launch_of(second).delay)
+  sky.with_second(launch_of(second)) else panic("it wasn't sent")
+}
+
+pub fn flown(take flight: Flight) -> Flight {
+  while not flight.is_over() { flight.step() }
+
+  flight
+}
+
+// The ring, each moonlet from the largest, the fallen and the escaped.
+pub fn rows(census: Census) -> List<Mix> {
+  [census.ring] + census.moonlets_by_size() + [census.fallen, census.escaped]
+}
+
+pub fn counts(flight: Flight) -> List<Int> { rows(flight.census()).map(mix => mix.total()) }
+
+pub fn census_of(ring: Mix, moonlets: [Mix]) -> Census {
+  Census { ring, moonlets: Map.of(moonlets, mix => (mix.total(), mix)) }
+}
+
+pub fn rock_at(
+  x: F64,
+  y: F64,
+  velocity: Vector = Vector {},
+  material: Material = :ice,
+  radius: F64 = 0.01,
+  place: Place = :aloft,
+) -> Rock {
+  Rock { material, radius, position: Vector { x, y }, velocity, place }
+}
 
 // Every frame has to be drawn, so a low frame rate keeps the tests quick.
 pub fn open_page(address: Str = "/") -> BrowserTab {
@@ -45,27 +84,6 @@ pub fn tab_to(tab: BrowserTab, target: Str) -> Bool {
 
   false
 }
-
-pub fn launch_of(code: Str) -> Launch { Launch.from_code(code) else panic("that's no launch") }
-
-// The second moon at its start.
-pub fn second_start(first: Str, second: Str) -> Flight {
-  sky = Flight.finished(launch_of(first)).delayed(launch_of(second).delay)
-  sky.with_second(launch_of(second)) else panic("it wasn't sent")
-}
-
-pub fn flown(take flight: Flight) -> Flight {
-  while not flight.is_over() { flight.step() }
-
-  flight
-}
-
-// The ring, each moonlet from the largest, the fallen and the escaped.
-pub fn rows(census: Census) -> List<Mix> {
-  [census.ring] + census.moonlets_by_size() + [census.fallen, census.escaped]
-}
-
-pub fn counts(flight: Flight) -> List<Int> { rows(flight.census()).map(mix => mix.total()) }
 
 // Plans a launch from its code, and sends it as the second moon.
 pub fn send_second(tab: BrowserTab, code: Str) {

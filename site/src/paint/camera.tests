@@ -1,3 +1,4 @@
+import ../helpers { rock_at }
 import ../rules/flight { Flight }
 import ../rules/launch { Launch }
 
@@ -41,8 +42,7 @@ test "the camera follows a second moon in, and not the rocks that were already t
 
 test "the view for aiming takes in any rock that's aloft" (x: i8, y: i8) {
   position = Vector { x: F64(x), y: F64(y) } / 14.0
-  rock = Rock { material: :ice, radius: 0.01, position, velocity: Vector {} }
-  lens = Lens(aiming_among([rock]), Vector { x: 390.0, y: 200.0 })
+  lens = Lens(aiming_among([rock_at(position.x, position.y)]), Vector { x: 390.0, y: 200.0 })
   for pixel in [lens.pixel(position), lens.pixel(launch.start), lens.planet] {
     expect 0.0 < pixel.x < 390.0 and 0.0 < pixel.y < 200.0
   }

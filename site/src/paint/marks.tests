@@ -1,4 +1,4 @@
-import ../helpers { launch_of }
+import ../helpers { launch_of, rock_at }
 import ../rules/census { Census }
 import ../rules/flight { Flight }
 import ../rules/launch { Launch }
@@ -103,7 +103,7 @@ fn faults_among(streaks: [Streak], aimed: Launch) -> List<Text> {
     whole = Vector { x: F64(streak.length) / 170.0 }.turned(F64(streak.slant))
     for i in 0..count {
       position = middle + whole * (F64(i) / F64(count) - 0.5)
-      rocks.push(Rock { material: :ice, radius: 0.01, position, velocity: Vector {} })
+      rocks.push(rock_at(position.x, position.y))
       specks.push(Speck { material: :ice, fate: :moonlet(number), position })
     }
   }

@@ -1,20 +1,14 @@
+import ../helpers { launch_of, rock_at }
 import ./flight { Flight, hours_in_flight }
-import ./launch { Launch }
-import ./physics { Place }
-import ./vector { Vector }
-
-fn rock_at(x: F64, y: F64, place: Place) -> Rock {
-  Rock { material: :ice, radius: 0.01, position: Vector { x, y }, velocity: Vector {}, place }
-}
 
 test "a chain of rocks is one clump, but a fallen rock links nothing" {
   rocks = [
-    rock_at(0.05, 0.0, :aloft),
-    rock_at(0.0, 0.0, :aloft),
-    rock_at(0.025, 0.0, :aloft),
-    rock_at(0.075, 0.0, :fallen),
-    rock_at(0.1, 0.0, :aloft),
-    rock_at(0.135, 0.0, :aloft),
+    rock_at(0.05, 0.0),
+    rock_at(0.0, 0.0),
+    rock_at(0.025, 0.0),
+    rock_at(0.075, 0.0, place: :fallen),
+    rock_at(0.1, 0.0),
+    rock_at(0.135, 0.0),
   ]
 
   expect look(rocks)
@@ -22,7 +16,7 @@ test "a chain of rocks is one clump, but a fallen rock links nothing" {
 }
 
 test "clumps match a plain flood fill" (spots: List<(u8, u8)>) {
-  rocks = spots.map(((x, y)) => rock_at(F64(x % 8) * 0.02, F64(y % 8) * 0.02, :aloft))
+  rocks = spots.map(((x, y)) => rock_at(F64(x % 8) * 0.02, F64(y % 8) * 0.02))
   seen = look(rocks)
   for first in 0..rocks.size {
     var reached: List<Int> = [first], next = 0
@@ -69,7 +63,7 @@ fn plain_look(rocks: [Rock]) -> List<Sighting> {
 test "every hourly look at a real flight matches a plain flood fill" {
   set_time_limit(2m)
   code = each("gobstopper_18_105_8", "bonbon_87_77_12")
-  var flight = Flight(Launch.from_code(code) else panic("that's no launch"))
+  var flight = Flight(launch_of(code))
   for hour in 0..=hours_in_flight {
     while flight.hour() < hour { flight.step() }
 

@@ -1,17 +1,11 @@
-import ../helpers { counts, flown, launch_of, second_start }
+import ../helpers { counts, flown, launch_of, rock_at, second_start }
 import ./flight { Flight }
 import ./moon { Moon }
 import ./order { Order }
-import ./vector { Vector }
 
 // A row of touching rocks that points away from the planet, with so many on each side of the edge.
 fn row(inside: Size, outside: Size, y: F64 = 0.0) -> List<Rock> {
-  List.filled_by(inside + outside, i => Rock {
-    material: :ice,
-    radius: 0.01,
-    position: Vector { x: 9.01 + 0.02 * F64(i - inside), y },
-    velocity: Vector {},
-  })
+  List.filled_by(inside + outside, i => rock_at(9.01 + 0.02 * F64(i - inside), y))
 }
 
 fn escapes(take rocks: List<Rock>) -> Int {
@@ -84,7 +78,7 @@ test "a second moon comes back whole too" {
   expect counts(flown(second_start("pearl_100_70_0", "apricot_100_111_0"))) == [47, 360, 312, 1, 0]
 }
 
-test "a flight that loses only strays, or nothing, ends as it always has" {
+test "the edge takes only the strays from a flight whose clumps stay inside it" {
   set_time_limit(2m)
   expect counts(Flight.finished(launch_of("pearl_25_70_0"))) == [302, 34, 14, 5, 5]
   expect counts(Flight.finished(launch_of("bonbon_80_70_15")))

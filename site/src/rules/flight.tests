@@ -1,3 +1,4 @@
+import ../helpers { flown, launch_of, second_start }
 import ./logbook { Fate }
 import ./material { Mix }
 import ./vector { Vector }
@@ -88,25 +89,39 @@ test "moonlets of 10 and 17 that meet in a flight's last hours are counted as on
   expect parts.values().sorted() == [10, 17]
 }
 
-// Rubble is chaotic, so the least change to any step would show in this sum.
-fn fingerprint(code: Str) -> F64 {
-  flight = Flight.finished(Launch.from_code(code) else panic("that's no launch"))
-  flight.rocks.sum(rock => rock.position.x + rock.position.y)
+// Rubble is chaotic, so the least change to any step would show in this sum. Links rely on it not
+// changing.
+fn fingerprint(flight: Flight) -> F64 {
+  flown(flight).rocks.sum(rock => rock.position.x + rock.position.y)
 }
 
-// All but one of these lose strays. Old links and portraits rely on such flights.
-test "a one-moon flight in which no large clump reaches the edge ends just where it always has" {
+// All but one of these lose strays.
+test "one-moon flights that keep their large clumps off the edge end as recorded, to the digit" {
   set_time_limit(2m)
-  expect fingerprint("apricot_51_112_1") == -265.13178476001787
-  expect fingerprint("bonbon_13_81_0") == 94.8227941017939
-  expect fingerprint("lychee_5_70_-15") == 53.7303818169952
-  expect fingerprint("pearl_25_70_0") == -127.04660587294492
+  expect fingerprint(Flight(launch_of("apricot_51_112_1"))) == -265.13178476001787
+  expect fingerprint(Flight(launch_of("bonbon_13_81_0"))) == 94.8227941017939
+  expect fingerprint(Flight(launch_of("lychee_5_70_-15"))) == 53.7303818169952
+  expect fingerprint(Flight(launch_of("pearl_25_70_0"))) == -127.04660587294492
 }
 
-test "a one-moon flight in which one does ends just where it has since clumps were kept whole" {
+test "one-moon flights that take a large clump to the edge end as recorded, to the digit" {
   set_time_limit(2m)
-  expect fingerprint("lychee_55_80_15") == 1118.3035145906942
-  expect fingerprint("gobstopper_18_105_8") == 878.4931521634095
+  expect fingerprint(Flight(launch_of("lychee_55_80_15"))) == 1118.3035145906942
+  expect fingerprint(Flight(launch_of("gobstopper_18_105_8"))) == 878.4931521634095
+}
+
+// Both lose strays.
+test "two-moon flights that keep their large clumps off the edge end as recorded, to the digit" {
+  set_time_limit(4m)
+  expect fingerprint(second_start("pearl_94_70_-13", "lychee_73_78_13")) == 1418.5164905688127
+  expect fingerprint(second_start("lychee_74_99_-3", "pearl_44_85_-3_24h")) == -1890.7425200588639
+}
+
+// The second of these waits 2 hours.
+test "two-moon flights that take a large clump to the edge end as recorded, to the digit" {
+  set_time_limit(4m)
+  expect fingerprint(second_start("pearl_25_70_0", "apricot_25_70_0")) == -236.46479385145972
+  expect fingerprint(second_start("bonbon_78_81_4", "pearl_45_75_10")) == 507.02397332544297
 }
 
 const any_launch = Launch { moon: :pearl, height: 30, speed: 80, spin: 0 }

@@ -133,7 +133,7 @@ fn stray(before: [Rock], after: [Rock]) -> (Rock, Rock)? {
 test "the steps of real flights are just the four forces" {
   set_time_limit(3m)
   code = each("gobstopper_18_105_8", "lychee_5_70_-15", "bonbon_80_70_15", "apricot_45_140_15")
-  var flight = Flight(Launch.from_code(code) else panic("that's no launch"))
+  var flight = Flight(launch_of(code))
   while not flight.is_over() {
     before = flight.rocks
     flight.step()

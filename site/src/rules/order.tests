@@ -1,4 +1,4 @@
-import ../helpers { flown }
+import ../helpers { census_of, flown }
 import ./flight { Flight }
 import ./material { Mix }
 
@@ -16,31 +16,27 @@ test "each order is filled by its example" {
 
 expect Set.of(Order.all.map(order => order.planet)).size == 13
 
-fn with_moonlets(ring: Mix, moonlets: [Mix]) -> Census {
-  Census { ring, moonlets: Map.of(moonlets, mix => (mix.total(), mix)) }
-}
-
 test "an icy ring with one dark moonlet means just that" {
   (icy, dark) = (Mix { ice: 64, iron: 16 }, Mix { ice: 20, iron: 20 })
-  expect Order.ice_and_ink.is_filled_by(with_moonlets(icy, [dark]))
-  expect not Order.ice_and_ink.is_filled_by(with_moonlets(Mix { ice: 79 }, [dark]))
-  expect not Order.ice_and_ink.is_filled_by(with_moonlets(Mix { ice: 159, iron: 40 }, [dark]))
-  expect not Order.ice_and_ink.is_filled_by(with_moonlets(icy, []))
-  expect not Order.ice_and_ink.is_filled_by(with_moonlets(icy, [dark, Mix { iron: 10 }]))
-  expect not Order.ice_and_ink.is_filled_by(with_moonlets(icy, [Mix { ice: 21, iron: 20 }]))
+  expect Order.ice_and_ink.is_filled_by(census_of(icy, [dark]))
+  expect not Order.ice_and_ink.is_filled_by(census_of(Mix { ice: 79 }, [dark]))
+  expect not Order.ice_and_ink.is_filled_by(census_of(Mix { ice: 159, iron: 40 }, [dark]))
+  expect not Order.ice_and_ink.is_filled_by(census_of(icy, []))
+  expect not Order.ice_and_ink.is_filled_by(census_of(icy, [dark, Mix { iron: 10 }]))
+  expect not Order.ice_and_ink.is_filled_by(census_of(icy, [Mix { ice: 21, iron: 20 }]))
 }
 
 test "the Marble takes 200 rocks from each moon in the same moonlet, whatever others there are" {
   (ring, marble) = (Mix { ice: 40 }, Mix { ice: 400, from_second: 200 })
-  expect Order.marble.is_filled_by(with_moonlets(ring, [marble]))
-  expect Order.marble.is_filled_by(with_moonlets(ring, [Mix { ice: 10 }, marble]))
-  expect not Order.marble.is_filled_by(with_moonlets(Mix { ice: 39 }, [marble]))
+  expect Order.marble.is_filled_by(census_of(ring, [marble]))
+  expect Order.marble.is_filled_by(census_of(ring, [Mix { ice: 10 }, marble]))
+  expect not Order.marble.is_filled_by(census_of(Mix { ice: 39 }, [marble]))
   for moonlets in [
     [Mix { ice: 500, from_second: 199 }, Mix { ice: 10, from_second: 10 }],
     [Mix { ice: 500, from_second: 301 }, Mix { ice: 10 }],
     [Mix { ice: 300 }, Mix { ice: 301, from_second: 301 }],
   ] {
-    expect not Order.marble.is_filled_by(with_moonlets(ring, moonlets))
+    expect not Order.marble.is_filled_by(census_of(ring, moonlets))
   }
 }
 

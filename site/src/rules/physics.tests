@@ -1,8 +1,5 @@
+import ../helpers { rock_at }
 import ./vector { Vector }
-
-fn rock_at(x: F64, y: F64, velocity: Vector = Vector {}, material: Material = :ice) -> Rock {
-  Rock { material, radius: 0.015, position: Vector { x, y }, velocity }
-}
 
 fn after(steps: Int, take rocks: List<Rock>) -> List<Rock> {
   for _ in 0..steps { rocks = after_step(rocks) }
@@ -32,8 +29,8 @@ test "a dropped rock falls, a fast one escapes, and each stays where it ended" {
 
 test "rocks that collide bounce apart more slowly, and keep their momentum" {
   rocks = [
-    rock_at(8.0, -0.05, velocity: Vector { y: 0.1 }, material: :iron),
-    rock_at(8.0, 0.05, velocity: Vector { y: -0.1 }),
+    rock_at(8.0, -0.05, velocity: Vector { y: 0.1 }, material: :iron, radius: 0.015),
+    rock_at(8.0, 0.05, velocity: Vector { y: -0.1 }, radius: 0.015),
   ]
 
   [iron, ice] = after(10, rocks) else panic("a rock went missing")
@@ -42,9 +39,8 @@ test "rocks that collide bounce apart more slowly, and keep their momentum" {
 }
 
 test "the rocks' pull on each other matches a plain sum" (spots: List<(u8, u8, Material, Place)>) {
-  rocks = spots.map(((x, y, material, place)) => Rock {
-    ..rock_at(F64(x) / 500.0, F64(y) / 500.0, material: material),
-    place,
+  rocks = spots.map(((x, y, material, place)) => {
+    rock_at(F64(x) / 500.0, F64(y) / 500.0, material: material, radius: 0.015, place: place)
   })
 
   pulls = survey(rocks).pulls

@@ -94,25 +94,6 @@ test "the moonlet rule runs on through the delay, the wait and the launch" {
   }
 }
 
-// Rubble is chaotic, so the least change to any step would show in this sum.
-fn fingerprint(first: Str, second: Str) -> F64 {
-  flown(second_start(first, second)).rocks.sum(rock => rock.position.x + rock.position.y)
-}
-
-// Both lose strays. Old links and portraits rely on such flights.
-test "a two-moon flight in which no large clump reaches the edge ends just where it always has" {
-  set_time_limit(4m)
-  expect fingerprint("pearl_94_70_-13", "lychee_73_78_13") == 1418.5164905688127
-  expect fingerprint("lychee_74_99_-3", "pearl_44_85_-3_24h") == -1890.7425200588639
-}
-
-// The second of these waits 2 hours.
-test "a two-moon flight in which one does ends just where it has since clumps were kept whole" {
-  set_time_limit(4m)
-  expect fingerprint("pearl_25_70_0", "apricot_25_70_0") == -236.46479385145972
-  expect fingerprint("bonbon_78_81_4", "pearl_45_75_10") == 507.02397332544297
-}
-
 test "a delay runs the sky on by just so many hours, at once or an hour at a time" {
   set_time_limit(3m)
   first = Flight.finished(launch_of("pearl_25_70_0"))
