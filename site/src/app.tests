@@ -1,5 +1,5 @@
 import test_tabs { BrowserTab, becomes_true, css, role, wait }
-import ./helpers { labels_fit, open_page, plan, send_and_skip, skip, tab_to, tally }
+import ./helpers { open_page, plan, reach_second_moon, send_and_skip, skip, tab_to, tally }
 import ./rules/flight { Flight }
 import ./rules/launch { Launch }
 
@@ -93,29 +93,6 @@ fn is_in_view(tab: BrowserTab, target: Str) -> Bool {
 
 const first_screen = css("[role=tab], #sky, .wishes li, .moons label, [aria-label='Closest pass']")
 
-// The Marble's tests have the three buttons of a filled two-moon order.
-test "the desk's buttons have one line each on every screen, at each stage of a game" {
-  set_time_limit(3m)
-  tab = open_page(address: "/?order=first_ring&launch=pearl_25_70_0")
-  expect labels_fit(tab)
-  send_and_skip(tab)
-  expect tab.is_visible("Next order") and labels_fit(tab)
-
-  tab.visit("/?launch=pearl_100_140_0")
-  for (send, next) in [
-    ("Send the moon", "Add a second moon"),
-    ("Send the second moon", "Start over"),
-  ] {
-    expect labels_fit(tab)
-    tab.click(send)
-    tab.click("Pause")
-    expect labels_fit(tab)
-    skip(tab)
-    expect labels_fit(tab)
-    tab.click(next)
-  }
-}
-
 test "a phone shows all the orders, the moons and a slider without scrolling, for every order" {
   set_time_limit(2m)
   tab = open_page()
@@ -134,8 +111,7 @@ test "a phone shows a second moon's controls, and its portrait's small print in 
     address: "/?order=silver_and_gold&launch=lychee_100_90_-8&second=pearl_100_140_15"
   )
   tab.resize(390, 700)
-  send_and_skip(tab)
-  tab.click("Add a second moon")
+  reach_second_moon(tab)
   expect is_in_view(tab, first_screen)
 
   tab.click("Send the second moon")
@@ -210,8 +186,7 @@ test "the keyboard reaches everything for a second moon too, and R aims it again
 test "clicking at random never breaks a second moon's flight" {
   set_time_limit(4m)
   tab = open_page(address: "/?order=shepherd&launch=pearl_100_140_0")
-  send_and_skip(tab)
-  tab.click("Add a second moon")
+  reach_second_moon(tab)
   tab.click("Send the second moon")
   tab.set_frame_rate(2)
   tab.run_random_steps(30)
@@ -237,8 +212,7 @@ test "on a phone, scrolling and Tab reach the delay, and its arrow keys move it 
   set_time_limit(3m)
   tab = open_page(address: "/?order={each("silver_and_gold", "free_play")}&launch=pearl_25_70_0")
   tab.resize(390, 700)
-  send_and_skip(tab)
-  tab.click("Add a second moon")
+  reach_second_moon(tab)
   expect is_in_view(tab, first_screen) and not tab.overflows_horizontally(css("html"))
   tab.scroll_by(css(".moons"), 0.0, 700.0)
   expect is_below_the_sky(tab, css("[aria-label=Delay]"))

@@ -1,14 +1,9 @@
 import test_tabs { BrowserTab, css, role }
-import ./helpers { labels_fit, open_page, send_and_skip, send_second, skip, tally }
+import ./helpers {
+  buttons_fit_when_resized, open_page, reach_second_moon, send_second, skip, tally,
+}
 
 with test_tabs
-
-fn aiming_second(order: Str, first: Str) -> BrowserTab {
-  tab = open_page(address: "/?order={order}&launch={first}")
-  send_and_skip(tab)
-  tab.click("Add a second moon")
-  tab
-}
 
 fn delay(tab: BrowserTab) -> Text { tab.texts(css(".reading"))[3] }
 fn counts_line(tab: BrowserTab) -> Text { tab.texts(css(".counts")).join("") }
@@ -22,8 +17,7 @@ test "only a second moon has a delay, and looking ahead doesn't change how it en
   set_time_limit(4m)
   tab = open_page(address: "/?order=free_play&launch=pearl_25_70_0")
   expect tab.texts(css(".slider b")) == ["Closest pass", "Speed", "Spin"] and counts_line(tab) == ""
-  send_and_skip(tab)
-  tab.click("Add a second moon")
+  reach_second_moon(tab)
   expect tab.texts(css(".slider b")) == ["Closest pass", "Speed", "Spin", "Delay"]
   expect delay(tab) == "No delay"
   expect counts_line(tab) == "302 in the ring, 48 in moonlets, 5 fallen, 5 escaped"
@@ -43,7 +37,8 @@ test "only a second moon has a delay, and looking ahead doesn't change how it en
 
 test "a moon that's delayed 24 hours starts in the sky that was shown, and gets a whole week" {
   set_time_limit(4m)
-  tab = aiming_second("free_play", "pearl_25_70_0")
+  tab = open_page(address: "/?order=free_play&launch=pearl_25_70_0")
+  reach_second_moon(tab)
   tab.type("Delay", "24")
   expect counts_line(tab) == "301 in the ring, 49 in moonlets, 5 fallen, 5 escaped"
 
@@ -64,7 +59,8 @@ test "a moon that's delayed 24 hours starts in the sky that was shown, and gets 
 
 test "a delay of 3 hours fills The Marble, once the second week is over" {
   set_time_limit(4m)
-  tab = aiming_second("marble", "pearl_94_70_-13")
+  tab = open_page(address: "/?order=marble&launch=pearl_94_70_-13")
+  reach_second_moon(tab)
   send_second(tab, "lychee_73_78_13_3h")
   expect tab.count(css(".stamp.filled, .outcome")) == 0
   skip(tab)
@@ -72,7 +68,7 @@ test "a delay of 3 hours fills The Marble, once the second week is over" {
   expect tally(tab) == ["Ring 125", "Moonlet 1 565", "Fallen 6", "Escaped 24"]
   expect origins(tab)[1] == "320+245"
   expect tab.texts(css(".sent p"))[1].ends_with("1.3 turns a day forward. Delayed 3 hours.")
-  expect tab.count(css(".desk footer button")) == 3 and labels_fit(tab)
+  expect tab.count(css(".desk footer button")) == 3 and buttons_fit_when_resized(tab)
 
   tab.click("Aim again")
   expect delay(tab) == "3 hours"
@@ -80,7 +76,8 @@ test "a delay of 3 hours fills The Marble, once the second week is over" {
 
 test "a delay of 8 hours misses The Marble, and stays until the hint is taken" {
   set_time_limit(4m)
-  tab = aiming_second("marble", "pearl_94_70_-13")
+  tab = open_page(address: "/?order=marble&launch=pearl_94_70_-13")
+  reach_second_moon(tab)
   send_second(tab, "lychee_73_78_13_8h")
   skip(tab)
   expect tab.texts(css(".outcome")) == ["Not yet: 1 of 2 met"]
@@ -96,7 +93,8 @@ test "a delay of 8 hours misses The Marble, and stays until the hint is taken" {
 
 test "the delay outlasts the other controls, free play's hint, starting over and another order" {
   set_time_limit(4m)
-  tab = aiming_second("free_play", "pearl_25_70_0")
+  tab = open_page(address: "/?order=free_play&launch=pearl_25_70_0")
+  reach_second_moon(tab)
   tab.type("Delay", "24")
   tab.click("Bonbon")
   tab.type("Spin", "4")
@@ -109,21 +107,20 @@ test "the delay outlasts the other controls, free play's hint, starting over and
   tab.click(role(:tab, "The Shepherd"))
   tab.type("Closest pass", "100")
   tab.type("Speed", "140")
-  send_and_skip(tab)
-  tab.click("Add a second moon")
+  reach_second_moon(tab)
   expect delay(tab) == "24 hours"
   expect counts_line(tab) == "0 in the ring, 0 in moonlets, 0 fallen, 360 escaped"
 
   tab.click("Hint")
   tab.click("Start over, and set up both moons")
-  send_and_skip(tab)
-  tab.click("Add a second moon")
+  reach_second_moon(tab)
   expect delay(tab) == "No delay"
 }
 
 test "a moon whose delay ends with rocks in its way still waits, and the page tells the two apart" {
   set_time_limit(3m)
-  tab = aiming_second("free_play", "bonbon_78_81_4")
+  tab = open_page(address: "/?order=free_play&launch=bonbon_78_81_4")
+  reach_second_moon(tab)
   send_second(tab, "pearl_100_140_0_1h")
   expect tab.texts(css(".sent p"))[1..] == [
     "Second: Pearl, passing at 100,000 km. 14.0 km/s, no spin. Delayed 1 hour.",

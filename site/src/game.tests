@@ -1,17 +1,15 @@
 import test_tabs { BrowserTab, css, role, wait }
-import ./helpers { album_size, labels_fit, open_page, send_and_skip, send_second, skip, tally }
+import ./helpers {
+  album_size, buttons_fit_when_resized, open_page, reach_second_moon, send_and_skip, send_second,
+  skip, tally,
+}
 
 with test_tabs
 
-fn after_first_week(code: Str) -> BrowserTab {
-  tab = open_page(address: "/?order=free_play&launch={code}")
-  send_and_skip(tab)
-  tab
-}
-
 test "a second moon joins the first one's rocks, and each week gets a portrait" {
   set_time_limit(4m)
-  tab = after_first_week("lychee_55_80_15")
+  tab = open_page(address: "/?order=free_play&launch=lychee_55_80_15")
+  send_and_skip(tab)
   expect tally(tab) == ["Ring 115", "Moonlet 1 163", "Fallen 1", "Escaped 81"]
   expect tab.texts(css(".tally h3")) == ["All 360 rocks"]
 
@@ -34,7 +32,7 @@ test "a second moon joins the first one's rocks, and each week gets a portrait" 
   expect tab.name_of(css(".tally li:last-child .bar"))
     == "351 ice, 90 clay. 81 from the first moon, 360 from the second."
   expect tab.texts(css(".desk footer button")) == ["Start over", "Aim the second moon again"]
-  expect labels_fit(tab)
+  expect buttons_fit_when_resized(tab)
 
   wait(1s)
   tab.reload()
@@ -43,8 +41,7 @@ test "a second moon joins the first one's rocks, and each week gets a portrait" 
   tab.click(css(".album li:first-child button"))
   tab.click("Use this launch")
   expect tab.is_checked("Lychee") and tab.value("Closest pass") == "55"
-  send_and_skip(tab)
-  tab.click("Add a second moon")
+  reach_second_moon(tab)
   expect tab.is_checked("Pearl")
   expect tab.texts(css(".reading")) == ["100,000 km", "14.0 km/s", "No spin", "No delay"]
 }
@@ -52,8 +49,8 @@ test "a second moon joins the first one's rocks, and each week gets a portrait" 
 test "the page says how long a second moon waited, and a try that's called off changes nothing" {
   set_time_limit(3m)
   (code, waited) = each(("lychee_44_86_-12", "1 hour"), ("bonbon_78_81_4", "2 hours"))
-  tab = after_first_week(code)
-  tab.click("Add a second moon")
+  tab = open_page(address: "/?order=free_play&launch={code}")
+  reach_second_moon(tab)
   sky = tab.name_of(css("#sky")).cut('.').1 else ""
   for _ in 0..2 {
     tab.click("Send the second moon")
@@ -68,8 +65,8 @@ test "the page says how long a second moon waited, and a try that's called off c
 
 test "starting over, or changing the order, empties the sky and brings back the first launch" {
   set_time_limit(3m)
-  tab = after_first_week("lychee_100_90_-8")
-  tab.click("Add a second moon")
+  tab = open_page(address: "/?order=free_play&launch=lychee_100_90_-8")
+  reach_second_moon(tab)
 
   // Some of these rocks fall, and their flashes have to go with them.
   send_second(tab, "pearl_5_70_0")

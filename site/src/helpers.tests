@@ -69,6 +69,27 @@ pub fn send_and_skip(tab: BrowserTab) {
   skip(tab)
 }
 
+// Flies the first week, and goes on to where the second moon is aimed.
+pub fn reach_second_moon(tab: BrowserTab) {
+  send_and_skip(tab)
+  tab.click("Add a second moon")
+}
+
+// Plans a launch from its code, and sends it as the second moon.
+pub fn send_second(tab: BrowserTab, code: Str) {
+  launch = launch_of(code)
+  plan(tab, launch.moon.label, launch.height, launch.speed, launch.spin)
+  tab.type("Delay", "{launch.delay}")
+  tab.click("Send the second moon")
+}
+
+// Flies the two launches that a link or a hint has set up.
+pub fn fly_both_weeks(tab: BrowserTab) {
+  reach_second_moon(tab)
+  tab.click("Send the second moon")
+  skip(tab)
+}
+
 pub fn tally(tab: BrowserTab) -> List<Text> {
   counts = tab.texts(css(".tally b"))
   names = tab.texts(css(".tally .name"))
@@ -85,14 +106,6 @@ pub fn tab_to(tab: BrowserTab, target: Str) -> Bool {
   false
 }
 
-// Plans a launch from its code, and sends it as the second moon.
-pub fn send_second(tab: BrowserTab, code: Str) {
-  launch = launch_of(code)
-  plan(tab, launch.moon.label, launch.height, launch.speed, launch.spin)
-  tab.type("Delay", "{launch.delay}")
-  tab.click("Send the second moon")
-}
-
 pub fn album_size(tab: BrowserTab) -> Int {
   tab.click("Album")
   size = tab.count(css(".album li"))
@@ -105,14 +118,17 @@ const screens = [
   (568, 320), (640, 360), (667, 375), (701, 390), (320, 568), (390, 700), (1100, 800),
 ]
 
-// Whether the buttons at the foot of the desk are in one row on every screen, each with its whole
-// label on one line.
-pub fn labels_fit(tab: BrowserTab) -> Bool {
+// Resizes the tab to each screen, and leaves it at `open_page`'s size. Returns whether the buttons
+// at the foot of the desk were always in view and in one row, each with its label on one line.
+pub fn buttons_fit_when_resized(tab: BrowserTab) -> Bool {
   screens.all(((width, height)) => {
     tab.resize(width, height)
     buttons = tab.bounding_boxes(css(".desk footer button"))
     labels = tab.bounding_boxes(css(".desk footer button span"))
     not labels.is_empty()
+      and buttons.all(
+        button => button.y == buttons[0].y and button.y + button.height <= F64(height)
+      )
       and labels.all(label => label.height < 20.0 and label.y == labels[0].y)
       and List.filled_by(labels.size, i => labels[i].width < buttons[i].width).all(fits => fits)
       and not tab.overflows_horizontally(css(".desk footer"))

@@ -1,5 +1,8 @@
 import test_tabs { css, role, wait }
-import ./helpers { album_size, open_page, plan, send_and_skip, send_second, skip, tally }
+import ./helpers {
+  album_size, fly_both_weeks, open_page, plan, reach_second_moon, send_and_skip, send_second, skip,
+  tally,
+}
 
 with test_tabs
 
@@ -62,8 +65,7 @@ test "an address that has no link in it, or only a launch, isn't called damaged"
 test "the same two launches give the same result, whatever was tried before, and from a link" {
   set_time_limit(8m)
   tab = open_page(address: "/?order=free_play&launch=pearl_25_70_0")
-  send_and_skip(tab)
-  tab.click("Add a second moon")
+  reach_second_moon(tab)
   var results = List<List<Text>>()
   for code in ["apricot_25_70_0", "bonbon_5_140_0", "apricot_25_70_0"] {
     if not results.is_empty() { tab.click("Aim the second moon again") }
@@ -80,10 +82,7 @@ test "the same two launches give the same result, whatever was tried before, and
   expect query == "order=free_play&launch=pearl_25_70_0&second=apricot_25_70_0"
 
   tab.visit("/?{query else ""}")
-  send_and_skip(tab)
-  tab.click("Add a second moon")
-  tab.click("Send the second moon")
-  skip(tab)
+  fly_both_weeks(tab)
   expect tally(tab) == results[0] and album_size(tab) == 3
 }
 
@@ -125,8 +124,7 @@ test "a link with a second launch and a one-moon order opens in free play, and m
   expect tab.is_visible("A First Ring takes one moon, so that link has opened in free play.")
   expect tab.texts(css("h2")) == ["Free Play"]
 
-  send_and_skip(tab)
-  tab.click("Add a second moon")
+  reach_second_moon(tab)
   expect tab.is_checked("Apricot")
   tab.click("Send the second moon")
   skip(tab)
@@ -137,8 +135,7 @@ test "a link with a second launch and a one-moon order opens in free play, and m
 test "each delay gets its own portrait, whose link and whose launch set that delay up again" {
   set_time_limit(8m)
   tab = open_page(address: "/?order=marble&launch=pearl_94_70_-13")
-  send_and_skip(tab)
-  tab.click("Add a second moon")
+  reach_second_moon(tab)
   for code in ["lychee_73_78_13", "lychee_73_78_13_3h"] {
     tab.press("r")
     send_second(tab, code)
@@ -152,10 +149,7 @@ test "each delay gets its own portrait, whose link and whose launch set that del
 
   wait(1s)
   tab.visit("/?{query else ""}")
-  send_and_skip(tab)
-  tab.click("Add a second moon")
-  tab.click("Send the second moon")
-  skip(tab)
+  fly_both_weeks(tab)
   expect tally(tab) == ["Ring 125", "Moonlet 1 565", "Fallen 6", "Escaped 24"]
   expect album_size(tab) == 2
 
@@ -166,8 +160,7 @@ test "each delay gets its own portrait, whose link and whose launch set that del
     tab.click(css(".album li:{place}-child button"))
     expect tab.texts(css("#launches p"))[1].ends_with(ending)
     tab.click("Use this launch")
-    send_and_skip(tab)
-    tab.click("Add a second moon")
+    reach_second_moon(tab)
     expect tab.value("Delay") == delay
   }
 }

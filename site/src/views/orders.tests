@@ -1,6 +1,7 @@
-import test_tabs { BrowserTab, becomes_true, css, open_blank_tab, role, wait }
+import test_tabs { BrowserTab, becomes_true, css, role, wait }
 import ../helpers {
-  album_size, labels_fit, open_page, plan, send_and_skip, send_second, skip, tally,
+  album_size, buttons_fit_when_resized, open_page, plan, reach_second_moon, send_and_skip,
+  send_second, skip, tally,
 }
 import ../rules/flight { Flight }
 
@@ -280,15 +281,14 @@ test "a hint sets up both launches, and fills the last order for a player who ha
   tab.click(role(:tab, "The Marble"))
   tab.click("Hint")
   tab.click("Set up both moons for me")
-  send_and_skip(tab)
-  tab.click("Add a second moon")
+  reach_second_moon(tab)
   expect tab.is_checked("Lychee") and tab.value("Closest pass") == "73"
   tab.click("Send the second moon")
-  expect labels_fit(tab)
+  expect buttons_fit_when_resized(tab)
   skip(tab)
   expect tab.texts(css(".outcome")) == ["Order filled. That's all twelve!"]
   expect tab.texts(css(".desk footer button")) == ["Start over", "Aim again", "Next order"]
-  expect labels_fit(tab)
+  expect buttons_fit_when_resized(tab)
 
   wait(1s)
   tab.reload()
@@ -300,41 +300,16 @@ test "a hint sets up both launches, and fills the last order for a player who ha
 test "a hint for the second moon keeps the sky only if the hint's first launch left it" {
   set_time_limit(3m)
   tab = open_page(address: "/?order=shepherd&launch=pearl_100_140_0")
-  send_and_skip(tab)
-  tab.click("Add a second moon")
+  reach_second_moon(tab)
   tab.click("Hint")
   tab.click("Start over, and set up both moons")
   expect tab.value("Closest pass") == "25"
 
-  send_and_skip(tab)
-  tab.click("Add a second moon")
+  reach_second_moon(tab)
   plan(tab, "Bonbon", 50, 90, 3)
   tab.click("Hint")
   tab.click("Set up both moons for me")
   expect tab.is_visible("Send the second moon") and tab.is_checked("Apricot")
   expect tab.texts(css(".reading"))
     == ["100,000 km", "7.0 km/s", "1.0 turns a day backward", "No delay"]
-}
-
-test "on a small phone that's on its side, The Marble's three buttons have one line each" {
-  set_time_limit(3m)
-  tab = open_blank_tab()
-  tab.add_touch_screen()
-  tab.resize(667, 375)
-  tab.set_frame_rate(10)
-  tab.visit("/?order=marble&launch=pearl_94_70_-13&second=lychee_73_78_13")
-  send_and_skip(tab)
-  tab.tap("Add a second moon")
-  tab.tap("Send the second moon")
-  skip(tab)
-  expect tab.texts(css(".desk footer button")) == ["Start over", "Aim again", "Next order"]
-  for (width, height) in [(667, 375), (640, 360), (568, 320)] {
-    tab.resize(width, height)
-    expect tab.bounding_boxes(css(".desk footer button span")).all(label => label.height < 20.0)
-    expect not tab.overflows_horizontally(css(".desk footer"))
-    buttons = tab.bounding_boxes(css(".desk footer button"))
-    expect buttons.all(
-      button => button.y == buttons[0].y and button.y + button.height <= F64(height)
-    )
-  }
 }

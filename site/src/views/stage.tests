@@ -1,5 +1,5 @@
 import test_tabs { BoundingBox, BrowserTab, TestColor, css, open_blank_tab, role, wait }
-import ../helpers { launch_of, open_page, plan, send_and_skip, tab_to }
+import ../helpers { launch_of, open_page, plan, reach_second_moon, send_and_skip, tab_to }
 import ../paint/color
 import ../paint/still { Body }
 import ../rules/flight { Flight }
@@ -138,8 +138,7 @@ test "dragging the knobs sets the pass and the speed, within their limits" {
 test "the knobs aim a second moon, and leave the first launch as it was" {
   set_time_limit(2m)
   tab = open_page(address: "/?launch=pearl_100_140_0")
-  send_and_skip(tab)
-  tab.click("Add a second moon")
+  reach_second_moon(tab)
   wait(4s)
   point_at(tab, Vector { x: 3.0 })
   tab.pointer_down()
@@ -237,8 +236,7 @@ test "while a second moon is aimed, the first one's rocks are shown and stand st
   set_time_limit(2m)
   rocks = Flight.finished(Launch { moon: :lychee, height: 100, speed: 90, spin: -8 }).rocks
   tab = open_page(address: "/?order=free_play&launch=lychee_100_90_-8")
-  send_and_skip(tab)
-  tab.click("Add a second moon")
+  reach_second_moon(tab)
   view = camera.aiming_among(rocks)
   for _ in 0..2 {
     wait(4s)
@@ -251,8 +249,7 @@ test "the delay's slider shows the rocks where they'll be at its hour, standing 
   set_time_limit(3m)
   week = Flight.finished(Launch { moon: :lychee, height: 100, speed: 90, spin: -8 })
   tab = open_page(address: "/?order=free_play&launch=lychee_100_90_-8")
-  send_and_skip(tab)
-  tab.click("Add a second moon")
+  reach_second_moon(tab)
   var before = week.rocks[200].position
   for delay in [24, 7, 0] {
     rocks = week.delayed(delay).rocks
@@ -300,8 +297,7 @@ test "on a phone that's on its side, both moonlets' numbers can be read after a 
   set_time_limit(2m)
   tab = open_page(address: "/?launch=pearl_25_70_0")
   tab.resize(700, 390)
-  send_and_skip(tab)
-  tab.click("Add a second moon")
+  reach_second_moon(tab)
   tab.type("Delay", "24")
   wait(5s)
   expect numbers_to_read(tab, Flight.finished(launch_of("pearl_25_70_0")).delayed(24)) == [34, 15]
@@ -312,8 +308,7 @@ test "a drawn-out moonlet's number, and those near the words, can be read on scr
   (code, delay) = each(("bonbon_81_75_11", 3), ("pearl_25_70_0", 24))
   sky = Flight.finished(launch_of(code)).delayed(delay)
   tab = open_page(address: "/?launch={code}")
-  send_and_skip(tab)
-  tab.click("Add a second moon")
+  reach_second_moon(tab)
   tab.type("Delay", "{delay}")
   wait(5s)
   for (width, height) in [(568, 320), (320, 568), (620, 510), (801, 501), (1100, 800)] {
