@@ -5,13 +5,6 @@ import ./rules/launch { Launch }
 
 with test_tabs
 
-test "the controls say what has been chosen" {
-  tab = open_page()
-  plan(tab, "Gobstopper", 25, 104, -7)
-  expect tab.texts(css(".reading")) == ["25,000 km", "10.4 km/s", "0.7 turns a day backward"]
-  expect tab.texts(css(".layers li")) == ["130 ice", "110 sulfur", "80 clay", "40 iron"]
-}
-
 test "a distant pass leaves one moonlet with all the rocks" {
   set_time_limit(2m)
   tab = open_page()

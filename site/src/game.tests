@@ -1,7 +1,7 @@
 import test_tabs { BrowserTab, css, role, wait }
 import ./helpers {
-  album_size, buttons_fit_when_resized, open_page, reach_second_moon, send_and_skip, send_second,
-  skip, tally,
+  album_size, buttons_fit_when_resized, counts_line, open_page, reach_second_moon, send_and_skip,
+  send_second, skip, tally,
 }
 
 with test_tabs
@@ -46,23 +46,6 @@ test "a second moon joins the first one's rocks, and each week gets a portrait" 
   expect tab.texts(css(".reading")) == ["100,000 km", "14.0 km/s", "No spin", "No delay"]
 }
 
-test "the page says how long a second moon waited, and a try that's called off changes nothing" {
-  set_time_limit(3m)
-  (code, waited) = each(("lychee_44_86_-12", "1 hour"), ("bonbon_78_81_4", "2 hours"))
-  tab = open_page(address: "/?order=free_play&launch={code}")
-  reach_second_moon(tab)
-  sky = tab.name_of(css("#sky")).cut('.').1 else ""
-  for _ in 0..2 {
-    tab.click("Send the second moon")
-    expect tab.texts(role(:timer)) == ["Day 1 of 7, 00:00"]
-    expect tab.texts(css(".verdict p"))
-      == ["The second moon waited {waited} for its start to clear."]
-    wait(1s)
-    tab.click("Call it off")
-    expect tab.name_of(css("#sky")).ends_with(sky) and sky.starts_with(" The first moon left")
-  }
-}
-
 test "starting over, or changing the order, empties the sky and brings back the first launch" {
   set_time_limit(3m)
   tab = open_page(address: "/?order=free_play&launch=lychee_100_90_-8")
@@ -88,4 +71,55 @@ test "a one-moon order offers no second moon" {
   send_and_skip(tab)
   expect tab.texts(css(".outcome")) == ["Order filled"]
   expect tab.texts(css(".desk footer button")) == ["Try again", "Next order"]
+}
+
+test "a moon that's delayed 24 hours starts in the sky that was shown, and gets a whole week" {
+  set_time_limit(4m)
+  tab = open_page(address: "/?order=free_play&launch=pearl_25_70_0")
+  reach_second_moon(tab)
+  tab.type("Delay", "24")
+  expect counts_line(tab) == "301 in the ring, 49 in moonlets, 5 fallen, 5 escaped"
+
+  send_second(tab, "apricot_25_70_0_24h")
+  tab.click("Pause")
+  expect tab.texts(role(:timer)) == ["Day 1 of 7, 00:00"] and counts_line(tab) == ""
+  expect tally(tab)
+    == ["Ring 301", "Moonlet 1 360", "Moonlet 2 34", "Moonlet 3 15", "Fallen 5", "Escaped 5"]
+  expect tab.texts(css(".sent p")) == [
+    "First: Pearl, passing at 25,000 km. 7.0 km/s, no spin.",
+    "Second: Apricot, passing at 25,000 km. 7.0 km/s, no spin. Delayed 24 hours.",
+    "The second moon didn't have to wait.",
+  ]
+
+  skip(tab)
+  expect tab.texts(css(".tally b")) == ["458", "64", "50", "35", "35", "67", "11"]
+}
+
+// These have what the page says of a wait. How long a wait lasts is tested with the rules.
+test "the page says how long a second moon waited, and a try that's called off changes nothing" {
+  set_time_limit(3m)
+  (code, waited) = each(("lychee_44_86_-12", "1 hour"), ("bonbon_78_81_4", "2 hours"))
+  tab = open_page(address: "/?order=free_play&launch={code}")
+  reach_second_moon(tab)
+  sky = tab.name_of(css("#sky")).cut('.').1 else ""
+  for _ in 0..2 {
+    tab.click("Send the second moon")
+    expect tab.texts(role(:timer)) == ["Day 1 of 7, 00:00"]
+    expect tab.texts(css(".verdict p"))
+      == ["The second moon waited {waited} for its start to clear."]
+    wait(1s)
+    tab.click("Call it off")
+    expect tab.name_of(css("#sky")).ends_with(sky) and sky.starts_with(" The first moon left")
+  }
+}
+
+test "a moon whose delay ends with rocks in its way still waits, and the page tells the two apart" {
+  set_time_limit(3m)
+  tab = open_page(address: "/?order=free_play&launch=bonbon_78_81_4")
+  reach_second_moon(tab)
+  send_second(tab, "pearl_100_140_0_1h")
+  expect tab.texts(css(".sent p"))[1..] == [
+    "Second: Pearl, passing at 100,000 km. 14.0 km/s, no spin. Delayed 1 hour.",
+    "The second moon waited 1 hour for its start to clear.",
+  ]
 }

@@ -96,6 +96,11 @@ pub fn tally(tab: BrowserTab) -> List<Text> {
   List.filled_by(names.size, i => "{names[i]} {counts[i]}")
 }
 
+// The line of counts over the sky, which is only there while a second moon is aimed.
+pub fn counts_line(tab: BrowserTab) -> Text { tab.texts(css(".counts")).join("") }
+
+pub fn delay_reading(tab: BrowserTab) -> Text { tab.texts(css(".reading"))[3] }
+
 // Presses Tab until the target has the focus, and returns false if it never does.
 pub fn tab_to(tab: BrowserTab, target: Str) -> Bool {
   for _ in 0..30 {

@@ -1,7 +1,7 @@
 import test_tabs { BrowserTab, becomes_true, css, role, wait }
 import ../helpers {
-  album_size, buttons_fit_when_resized, open_page, plan, reach_second_moon, send_and_skip,
-  send_second, skip, tally,
+  album_size, buttons_fit_when_resized, delay_reading, open_page, plan, reach_second_moon,
+  send_and_skip, send_second, skip, tally,
 }
 import ../rules/flight { Flight }
 
@@ -312,4 +312,43 @@ test "a hint for the second moon keeps the sky only if the hint's first launch l
   expect tab.is_visible("Send the second moon") and tab.is_checked("Apricot")
   expect tab.texts(css(".reading"))
     == ["100,000 km", "7.0 km/s", "1.0 turns a day backward", "No delay"]
+}
+
+// Each row of the tally, as its rocks from the first moon and from the second.
+fn origins(tab: BrowserTab) -> List<Text> {
+  tab.texts(css(".tally li small")).chunks(2).map(pair => pair.join("+"))
+}
+
+test "a delay of 3 hours fills The Marble, once the second week is over" {
+  set_time_limit(4m)
+  tab = open_page(address: "/?order=marble&launch=pearl_94_70_-13")
+  reach_second_moon(tab)
+  send_second(tab, "lychee_73_78_13_3h")
+  expect tab.count(css(".stamp.filled, .outcome")) == 0
+  skip(tab)
+  expect tab.texts(css(".outcome")) == ["Order filled"] and tab.count(css(".stamp.filled")) == 1
+  expect tally(tab) == ["Ring 125", "Moonlet 1 565", "Fallen 6", "Escaped 24"]
+  expect origins(tab)[1] == "320+245"
+  expect tab.texts(css(".sent p"))[1].ends_with("1.3 turns a day forward. Delayed 3 hours.")
+  expect tab.count(css(".desk footer button")) == 3 and buttons_fit_when_resized(tab)
+
+  tab.click("Aim again")
+  expect delay_reading(tab) == "3 hours"
+}
+
+test "a delay of 8 hours misses The Marble, and stays until the hint is taken" {
+  set_time_limit(4m)
+  tab = open_page(address: "/?order=marble&launch=pearl_94_70_-13")
+  reach_second_moon(tab)
+  send_second(tab, "lychee_73_78_13_8h")
+  skip(tab)
+  expect tab.texts(css(".outcome")) == ["Not yet: 1 of 2 met"]
+  expect tally(tab) == ["Ring 109", "Moonlet 1 324", "Moonlet 2 241", "Fallen 0", "Escaped 46"]
+  expect origins(tab)[1..3] == ["324+0", "0+241"] and tab.count(css(".stamp.filled")) == 0
+
+  tab.click("Aim the second moon again")
+  expect delay_reading(tab) == "8 hours"
+  tab.click("Hint")
+  tab.click("Set up both moons for me")
+  expect delay_reading(tab) == "No delay"
 }
