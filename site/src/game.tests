@@ -1,10 +1,30 @@
-import test_tabs { BrowserTab, css, role, wait }
+import test_tabs { becomes_true, css, role, wait }
 import ./helpers {
   album_size, buttons_fit_when_resized, counts_line, open_page, reach_second_moon, send_and_skip,
   send_second, skip, tally,
 }
 
 with test_tabs
+
+test "README.md's first flight fills A First Ring" {
+  set_time_limit(2m)
+  tab = open_page(address: "/?order=first_ring&launch=pearl_25_70_0")
+  send_and_skip(tab)
+  expect tab.texts(css(".verdict p")) == ["Order filled", "A rich icy ring with two icy moonlets"]
+  expect tally(tab) == ["Ring 302", "Moonlet 1 34", "Moonlet 2 14", "Fallen 5", "Escaped 5"]
+}
+
+test "a flight that's sent again keeps its pace but not its pause, and runs on behind the album" {
+  tab = open_page()
+  for label in ["Send the moon", "Fast", "Pause", "Call it off", "Send the moon"] {
+    tab.click(label)
+  }
+
+  expect tab.attribute("Fast", "aria-pressed") == "true" and tab.is_visible("Pause")
+  tab.press("a")
+  expect tab.is_visible(role(:dialog, "Album"))
+  expect becomes_true(1s, () => tab.texts(css("[role=timer]")) == ["Day 1 of 7, 05:00"])
+}
 
 test "a second moon joins the first one's rocks, and each week gets a portrait" {
   set_time_limit(4m)
@@ -122,4 +142,18 @@ test "a moon whose delay ends with rocks in its way still waits, and the page te
     "Second: Pearl, passing at 100,000 km. 14.0 km/s, no spin. Delayed 1 hour.",
     "The second moon waited 1 hour for its start to clear.",
   ]
+}
+
+test "a wait is told over the sky for the second week's first day, and stays on the desk" {
+  set_time_limit(3m)
+  waited = "The second moon waited 2 hours for its start to clear."
+  tab = open_page(address: "/?launch=bonbon_78_81_4&second=pearl_100_140_0")
+  reach_second_moon(tab)
+  tab.click("Send the second moon")
+  expect becomes_true(15s, () => tab.texts(role(:timer)) == ["Day 1 of 7, 23:00"])
+  expect tab.texts(css(".verdict p")) == [waited]
+  expect becomes_true(1s, () => tab.texts(role(:timer)) == ["Day 2 of 7, 00:00"])
+  expect tab.count(css(".verdict p")) == 0
+  skip(tab)
+  expect tab.texts(css(".sent p"))[2..] == [waited]
 }

@@ -1,10 +1,17 @@
-import test_tabs { css, role, wait }
+import test_tabs { BrowserTab, css, role, wait }
 import ./helpers {
-  album_size, fly_both_weeks, open_page, plan, reach_second_moon, send_and_skip, send_second, skip,
-  tally,
+  album_size, delay_reading, fly_both_weeks, open_page, plan, reach_second_moon, send_and_skip,
+  send_second, skip, tally,
 }
 
 with test_tabs
+
+// Opens the portrait and copies its link, and returns what follows the question mark.
+fn copied_query(tab: BrowserTab) -> Text {
+  tab.click("See the portrait")
+  tab.click("Copy link")
+  (tab.copied() else "").cut('?').1 else ""
+}
 
 test "a copied link sets up the same flight" {
   set_time_limit(2m)
@@ -13,12 +20,10 @@ test "a copied link sets up the same flight" {
   plan(tab, "Lychee", 48, 137, -3)
   send_and_skip(tab)
   first = tally(tab)
-  tab.click("See the portrait")
-  tab.click("Copy link")
-  (_, query) = (tab.copied() else "").cut('?')
+  query = copied_query(tab)
   expect query == "order=stranger&launch=lychee_48_137_-3"
 
-  tab.visit("/?{query else ""}")
+  tab.visit("/?{query}")
   expect tab.texts(css("h2")) == ["Passing Stranger"]
   send_and_skip(tab)
   expect tally(tab) == first
@@ -76,14 +81,24 @@ test "the same two launches give the same result, whatever was tried before, and
   }
 
   expect results[2] == results[0] and results[1] != results[0]
-  tab.click("See the portrait")
-  tab.click("Copy link")
-  (_, query) = (tab.copied() else "").cut('?')
+  query = copied_query(tab)
   expect query == "order=free_play&launch=pearl_25_70_0&second=apricot_25_70_0"
 
-  tab.visit("/?{query else ""}")
+  tab.visit("/?{query}")
   fly_both_weeks(tab)
   expect tally(tab) == results[0] and album_size(tab) == 3
+}
+
+test "a link may give a delay of 0 hours, which a copied link leaves out" {
+  set_time_limit(3m)
+  tab = open_page(address: "/?launch=pearl_100_140_0&second=lychee_55_80_15_0h")
+  expect not tab.has_text(css("body"), "damaged")
+  reach_second_moon(tab)
+  expect delay_reading(tab) == "No delay"
+  tab.click("Send the second moon")
+  skip(tab)
+  expect tally(tab) == ["Ring 115", "Moonlet 1 163", "Fallen 1", "Escaped 441"]
+  expect copied_query(tab) == "order=free_play&launch=pearl_100_140_0&second=lychee_55_80_15"
 }
 
 const second_is_damaged = "That link's second launch is damaged, so only its first is set up."
@@ -142,13 +157,11 @@ test "each delay gets its own portrait, whose link and whose launch set that del
     skip(tab)
   }
 
-  tab.click("See the portrait")
-  tab.click("Copy link")
-  (_, query) = (tab.copied() else "").cut('?')
+  query = copied_query(tab)
   expect query == "order=marble&launch=pearl_94_70_-13&second=lychee_73_78_13_3h"
 
   wait(1s)
-  tab.visit("/?{query else ""}")
+  tab.visit("/?{query}")
   fly_both_weeks(tab)
   expect tally(tab) == ["Ring 125", "Moonlet 1 565", "Fallen 6", "Escaped 24"]
   expect album_size(tab) == 2

@@ -12,6 +12,15 @@ test "the controls say what has been chosen" {
   expect tab.texts(css(".layers li")) == ["130 ice", "110 sulfur", "80 clay", "40 iron"]
 }
 
+test "a second moon's controls begin as a copy of the first's" {
+  set_time_limit(2m)
+  tab = open_page(address: "/?launch=apricot_100_113_0")
+  reach_second_moon(tab)
+  expect tab.is_checked("Apricot")
+  expect tab.texts(css(".reading")) == ["100,000 km", "11.3 km/s", "No spin", "No delay"]
+  expect counts_line(tab) == "0 in the ring, 0 in moonlets, 0 fallen, 360 escaped"
+}
+
 test "only a second moon has a delay, and looking ahead doesn't change how it ends with none" {
   set_time_limit(4m)
   tab = open_page(address: "/?order=free_play&launch=pearl_25_70_0")

@@ -1,6 +1,6 @@
 import json
 import test_tabs { BrowserTab, becomes_true, css, role, wait }
-import ../helpers { launch_of, open_page, plan, send_and_skip, tally }
+import ../helpers { fly_both_weeks, launch_of, open_page, plan, send_and_skip, tally }
 import ../paint/camera { Lens }
 import ../paint/still { Still }
 import ../rules/census { Speck }
@@ -39,6 +39,16 @@ test "a result's portrait counts every rock, and can be saved as a picture" {
   picture = tab.downloads()[0]
   expect picture.name == "first_ring-bonbon_10_110_5.png"
   expect picture.body[1..4] == "PNG".bytes and picture.body.size > 100_000
+}
+
+test "a picture of two moons is named for its order, both launches and the delay" {
+  set_time_limit(3m)
+  tab = open_page(address: "/?order=marble&launch=pearl_94_70_-13&second=lychee_73_78_13_3h")
+  fly_both_weeks(tab)
+  tab.click("See the portrait")
+  tab.click("Save picture")
+  expect becomes_true(2s, () => tab.downloads().size == 1)
+  expect tab.downloads()[0].name == "marble-pearl_94_70_-13-lychee_73_78_13_3h.png"
 }
 
 test "the album keeps one portrait of each launch, newest first, until it's deleted" {

@@ -53,6 +53,24 @@ test "a miss says what was wrong, and keeps its figures and settings for the nex
   expect tab.count(css(".stamp.filled")) == 0
 }
 
+test "a try counts only for its own order, and its figures last until a reload" {
+  set_time_limit(2m)
+  tab = open_page(address: "/?order=keepsake&launch=pearl_25_70_0")
+  send_and_skip(tab)
+  expect tab.texts(css(".outcome")) == ["Not yet: 2 of 3 met"]
+
+  // That sky would have filled this one.
+  tab.click(role(:tab, "A First Ring"))
+  expect tab.count(css(".wishes b, .stamp.filled")) == 0
+
+  tab.click(role(:tab, "The Keepsake"))
+  expect tab.texts(css(".wishes b")) == ["302", "34", "10"]
+  expect tab.is_visible("Figures are from your last try")
+  tab.reload()
+  expect tab.texts(css("h2")) == ["The Keepsake"] and tab.count(css(".wishes b")) == 0
+  expect not tab.is_visible("Figures are from your last try")
+}
+
 test "changing the order in mid-flight calls the flight off, and fills nothing" {
   set_time_limit(2m)
   tab = open_page()
@@ -295,6 +313,20 @@ test "a hint sets up both launches, and fills the last order for a player who ha
   expect tab.count(css(".stamp.filled")) == 12
   tab.click("Album")
   expect tab.texts(css(".album li small")) == ["The Marble · filled", "Pearl, then Lychee"]
+}
+
+test "with all twelve filled, the next order is free play, with the launch still in the controls" {
+  set_time_limit(2m)
+  tab = open_page(address: "/?order=first_ring&launch=pearl_25_70_0")
+  for order in commissions {
+    tab.store_file("filled/{order.name}", "\"{order.name}\"".bytes)
+  }
+
+  send_and_skip(tab)
+  expect tab.texts(css(".outcome")) == ["Order filled. That's all twelve!"]
+  tab.click("Next order")
+  expect tab.texts(css("h2")) == ["Free Play"]
+  expect tab.texts(css(".reading")) == ["25,000 km", "7.0 km/s", "No spin"]
 }
 
 test "a hint for the second moon keeps the sky only if the hint's first launch left it" {
