@@ -4,7 +4,7 @@ import ./rules/census { Census }
 import ./rules/flight { Flight }
 import ./rules/launch { Launch }
 import ./rules/material { Material, Mix }
-import ./rules/physics { Place, Rock }
+import ./rules/rock { Place, Rock }
 import ./rules/vector { Vector }
 
 pub fn launch_of(code: Str) -> Launch { Launch.from_code(code) else panic("that's no launch") }

@@ -1,6 +1,7 @@
 // What part of the sky is in view, and where that puts each point on a canvas.
+import ../rules/escape
 import ../rules/moon { rock_count }
-import ../rules/physics { Rock }
+import ../rules/rock { Rock }
 import ../rules/vector { Vector }
 
 // It shows at least `extent` on each side of `center`. A tilt of 0 looks straight down on the
@@ -77,7 +78,7 @@ pub fn Camera.dragged(self, from: Vector, to: Vector, factor: F64, size: Vector)
   moved = @zoomed(factor)
   after = Lens(moved, size)
   center = @center + flipped(after.pixel(Lens(self, size).point(from)) - to) / after.scale
-  Camera { ..moved, center: center * min(1.0, physics.edge / center.length()) }
+  Camera { ..moved, center: center * min(1.0, escape.edge / center.length()) }
 }
 
 // A camera on a canvas of a certain size. Pixels are CSS pixels, with y pointing down.

@@ -2,7 +2,7 @@
 import browser
 import math { pi }
 import ../rules/census { Speck }
-import ../rules/physics { Rock }
+import ../rules/rock { Rock }
 import ../rules/vector { Vector }
 import ./area { Area }
 import ./camera { Lens }

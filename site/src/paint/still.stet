@@ -1,9 +1,9 @@
 // A flight's last moment, arranged for its portrait. The ring is shown as a long exposure would
 // show it, with each rock's light spread all the way round its orbit.
 import ../rules/census { Speck }
+import ../rules/escape { edge }
 import ../rules/material { Material }
 import ../rules/moon { rock_count }
-import ../rules/physics { edge }
 import ../rules/vector { Vector }
 import ./camera { Camera }
 import ./color { Color }

@@ -2,7 +2,8 @@
 import browser
 import ../rules/census { Speck }
 import ../rules/material { Material }
-import ../rules/physics { Rock }
+import ../rules/physics
+import ../rules/rock { Rock }
 import ../rules/vector { Vector }
 import ./camera { Lens }
 import ./color

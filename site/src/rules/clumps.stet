@@ -1,6 +1,6 @@
 // Which rocks are together at one moment. This only looks, and never moves a rock.
 import graph
-import ./physics { Rock }
+import ./rock { Rock }
 
 // Two rocks are linked if their centers are within this many times the distance at which they'd
 // touch. The slack keeps a rock in its clump while it jostles on the surface.

@@ -1,6 +1,12 @@
-// Which rocks leave the sky at its edge. This never moves a rock.
+// The edge of the sky, and which rocks leave by it. This never moves a rock.
+//
+// The claims write out 9.0 and 10 on purpose. If they used the two constants, a slip in one would
+// change the rule and its check together.
 import ./clumps { Sighting }
-import ./physics { Rock, edge }
+import ./rock { Rock }
+
+// The edge's distance from the planet's center, which is 400,000 km above the clouds.
+pub const edge = 9.0
 
 // A clump of this many rocks escapes as one, or not at all.
 pub const smallest_kept_whole = 10
@@ -12,8 +18,8 @@ pub fn let_go(edit rocks: List<Rock>) {
       or (rock.place == :aloft and identical(rocks[i], Rock { ..rock, place: :escaped }))
   }
 
-  // A clump of 10 or more goes as soon as all of it is over 400,000 km above the clouds, which is 9
-  // from the planet's center. Any other rock goes as soon as it's there itself.
+  // A clump of 10 or more goes as soon as all of it is over the edge. Any other rock goes as soon
+  // as it's there itself.
   spec seen = clumps.look(old rocks)
   claim every a, rock in old rocks {
     if rock.place == :aloft {
@@ -35,7 +41,7 @@ pub fn let_go(edit rocks: List<Rock>) {
     }
   }
 
-  claim leaves_only_held_rocks(rocks)
+  claim is_every_far_rock_held(rocks)
 
   // At most ticks no rock is that far out, and there's no need to look for clumps.
   if not rocks.any(rock => rock.place == :aloft and is_over_the_edge(rock)) { return }
@@ -82,10 +88,11 @@ spec fn is_held(a: Int, rocks: [Rock], seen: [Sighting]) -> Bool {
   require 0 <= a < rocks.size and seen.size == rocks.size
 
   seen.count(it => it == seen[a]) >= 10
-    and any b, other in rocks { seen[b] == seen[a] and not is_over_the_edge(other) }
+    and any b, other in rocks { seen[b] == seen[a] and not (other.position.length() > 9.0) }
 }
 
-pub spec fn leaves_only_held_rocks(rocks: [Rock]) -> Bool {
+// No rock is still aloft over the edge, unless its clump holds it there.
+pub spec fn is_every_far_rock_held(rocks: [Rock]) -> Bool {
   if clumps.look(rocks) returns seen {
     every a, rock in rocks {
       if rock.place == :aloft and rock.position.length() > 9.0 { is_held(a, rocks, seen) }

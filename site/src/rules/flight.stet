@@ -5,7 +5,8 @@ import ./launch { Delay, Launch, material_at, origin_at, rocks_sent, start, step
 import ./logbook { Logbook }
 import ./material { Material }
 import ./moon { rock_count }
-import ./physics { Rock, Search }
+import ./physics { Search }
+import ./rock { Rock }
 
 pub const hours_in_flight = 7 * 24
 pub const last_step = hours_in_flight * steps_per_hour

@@ -1,4 +1,5 @@
 import ../helpers { flown, launch_of, second_start }
+import ./escape
 import ./logbook { Fate }
 import ./material { Mix }
 import ./vector { Vector }
@@ -65,7 +66,7 @@ test "no rocks pass through each other, even in the most violent flight" {
     seen = clumps.look(aloft)
     for i, rock in aloft {
       expect 1.0 <= rock.position.length()
-      expect rock.position.length() <= physics.edge or seen.count(it => it == seen[i]) >= 10
+      expect rock.position.length() <= escape.edge or seen.count(it => it == seen[i]) >= 10
       expect aloft[..i].all(other => (other.position - rock.position).length() > 0.005)
     }
   }

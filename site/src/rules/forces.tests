@@ -7,7 +7,8 @@ import ../helpers { launch_of, second_start }
 import ./flight { Flight }
 import ./launch { Launch }
 import ./material { Material }
-import ./physics { Place, Rock }
+import ./physics
+import ./rock { Place, Rock }
 import ./vector { Vector }
 
 table density(material: Material) -> F64 {

@@ -4,7 +4,8 @@ import json { Json }
 import math { tau }
 import ./material { Material, Origin }
 import ./moon { Moon, pebbles, rock_count }
-import ./physics { Rock }
+import ./physics
+import ./rock { Rock }
 import ./vector { Vector }
 
 // These two fix the scale, and make one of the rules' units of time 2,500 seconds.

@@ -2,21 +2,18 @@
 // haze. Nothing here knows of moons, moonlets or a limit at which they break. A tide is just the
 // planet's pull differing from one rock to the next.
 //
+// After each tick, a step also has escape.stet let go of the rocks that have left the sky. That
+// looks at clumps, but only to decide which rocks go, and it moves none.
+//
 // The planet's radius and mass are both 1, as is the constant of gravity.
 import ./escape
-import ./material { Material }
+import ./rock { Place, Rock, mass_scale }
 import ./vector { Vector }
-
-// A rock can only escape when it's this far from the planet's center. escape.stet has the rule.
-pub const edge = 9.0
 
 // Collisions are over so quickly that they're worked out in several ticks for each step.
 pub const tick_time = 0.02
 const ticks_per_step = 4
 pub const step_time = tick_time * F64(ticks_per_step)
-
-// A rock's mass is this times its density and the square of its radius.
-const mass_scale = 0.045
 
 // The moon is flat, which would make small clumps far stronger than large ones. Blurring gravity
 // over this distance acts as the missing thickness.
@@ -37,18 +34,6 @@ pub type Search = each_step | each_tick
 // slowing motion toward and away from the planet. It never slows motion round it.
 const haze = 0.03
 
-pub type Place = aloft | fallen | escaped
-
-pub data Rock {
-  material: Material,
-  radius: F64,
-  position: Vector,
-  velocity: Vector,
-  place: Place = :aloft,
-}
-
-pub fn Rock.mass(self) -> F64 { mass_scale * @material.density * @radius * @radius }
-
 // The acceleration that the planet and its haze give to anything at this position and velocity.
 pub fn planet_pull(position: Vector, velocity: Vector) -> Vector {
   distance = position.length()
@@ -62,8 +47,8 @@ export fn after_step(take rocks: List<Rock>, search: Search = :each_step) -> Lis
   claim every i, rock in old rocks { result[i].material == rock.material }
   claim every i, rock in old rocks { identical(result[i].radius, rock.radius) }
   claim every i, rock in old rocks { rock.place == :aloft or identical(result[i], rock) }
-  claim every i, rock in old rocks { rock.place != :aloft or result[i].is_placed_by_its_height() }
-  claim escape.leaves_only_held_rocks(result)
+  claim every i, rock in old rocks { rock.place != :aloft or height_allows_its_place(result[i]) }
+  claim escape.is_every_far_rock_held(result)
 
   Survey { pulls, neighbors } = take survey(rocks)
   accelerate(edit rocks, pulls, step_time)
@@ -71,10 +56,10 @@ export fn after_step(take rocks: List<Rock>, search: Search = :each_step) -> Lis
     invariant every i, rock in old rocks {
       rock.place != :aloft
         or (tick == 0 and rocks[i].place == :aloft)
-        or rocks[i].is_placed_by_its_height()
+        or height_allows_its_place(rocks[i])
     }
 
-    invariant tick == 0 or escape.leaves_only_held_rocks(rocks)
+    invariant tick == 0 or escape.is_every_far_rock_held(rocks)
 
     pushed = match search {
       :each_step => pushes(rocks, neighbors)
@@ -82,17 +67,18 @@ export fn after_step(take rocks: List<Rock>, search: Search = :each_step) -> Lis
     }
 
     accelerate(edit rocks, pushed, tick_time)
-    for edit rock in rocks { rock.fly() }
+    for edit rock in rocks { fly(edit rock) }
     escape.let_go(edit rocks)
   }
 
   rocks
 }
 
-// The clouds are 1 from the planet's center, and 400,000 km above them is 9.
-spec fn Rock.is_placed_by_its_height(self) -> Bool {
-  (@place == :fallen) == (@position.length() < 1.0)
-    and (@place != :escaped or @position.length() > 9.0)
+// A rock has fallen just when it's below the clouds, and can only have escaped if it's over the
+// edge. As in escape.stet's claims, 9.0 is written out so as not to rely on `edge`.
+spec fn height_allows_its_place(rock: Rock) -> Bool {
+  (rock.place == :fallen) == (rock.position.length() < 1.0)
+    and (rock.place != :escaped or rock.position.length() > 9.0)
 }
 
 // How each rock is accelerated by the others' gravity, and which pairs are close enough to collide.
@@ -240,15 +226,15 @@ fn accelerate(edit rocks: List<Rock>, accelerations: [Vector], time: F64) {
 }
 
 // Moves the rock on by one tick, under the planet's pull.
-fn Rock.fly(edit self) {
-  claim if old @place == :aloft {
-    @place == if @position.length() < 1.0 { Place.fallen } else { Place.aloft }
+fn fly(edit rock: Rock) {
+  claim if old rock.place == :aloft {
+    rock.place == if rock.position.length() < 1.0 { Place.fallen } else { Place.aloft }
   } else {
-    identical(self, old self)
+    identical(rock, old rock)
   }
 
-  if @place != :aloft { return }
-  @velocity += planet_pull(@position, @velocity) * tick_time
-  @position += @velocity * tick_time
-  if @position.length() < 1.0 { @place = :fallen }
+  if rock.place != :aloft { return }
+  rock.velocity += planet_pull(rock.position, rock.velocity) * tick_time
+  rock.position += rock.velocity * tick_time
+  if rock.position.length() < 1.0 { rock.place = :fallen }
 }

@@ -1,5 +1,5 @@
 import ../helpers { rock_at }
-import ./vector { Vector }
+import ./material { Material }
 
 fn after(steps: Int, take rocks: List<Rock>) -> List<Rock> {
   for _ in 0..steps { rocks = after_step(rocks) }

@@ -1,7 +1,7 @@
 import test_tabs { becomes_true, css, role, wait }
 import ../helpers { open_page }
+import ../rules/escape { edge }
 import ../rules/launch { planet_km }
-import ../rules/physics { edge }
 
 with test_tabs
 
