@@ -2,11 +2,13 @@
 import ./census { Census, Speck }
 import ./clumps { Sighting }
 import ./launch { Delay, Launch, material_at, origin_at, rocks_sent, start, steps_per_hour }
-import ./logbook { Logbook }
+import ./logbook { Logbook, looks_kept }
 import ./material { Material }
 import ./moon { rock_count }
 import ./physics { Search }
 import ./rock { Rock }
+
+part flight_specs
 
 pub const hours_in_flight = 7 * 24
 pub const last_step = hours_in_flight * steps_per_hour
@@ -52,43 +54,6 @@ pub type Flight {
   }
   // On the hour, and so at the end, the logbook has just the rocks that are gone as gone.
   claim if @steps % steps_per_hour == 0 { is_up_to_date(@logbook, @rocks) }
-
-spec fn is_up_to_date(logbook: Logbook, rocks: [Rock]) -> Bool {
-  logbook.tracks.size == rocks.size and every i, rock in rocks {
-    match logbook.latest(i) {
-      :in_clump(first) => rock.place == :aloft and first <= i
-      :fallen => rock.place == :fallen
-      :escaped => rock.place == :escaped
-    }
-  }
-}
-
-// It's none only if the physics panics on the way.
-spec fn rocks_after(steps: Int, launch: Launch) -> List<Rock>? {
-  if steps <= 0 { return launched(launch) }
-  stepped(try rocks_after(steps - 1, launch), :each_step)
-}
-
-// The first moon's rocks, so many hours after its week.
-spec fn rocks_left(hours: Int, launch: Launch) -> List<Rock>? {
-  rocks_after(last_step + hours * steps_per_hour, launch)
-}
-
-spec fn rocks_after_second(steps: Int, first: Launch, hours: Int, second: Launch) -> List<Rock>? {
-  if steps <= 0 { return joined(try rocks_left(hours, first), second) }
-  stepped(try rocks_after_second(steps - 1, first, hours, second), :each_tick)
-}
-
-spec fn is_clear_after(hours: Int, launch: Launch) -> Bool {
-  rocks_left(hours, launch) is some(rocks) and is_start_clear(rocks)
-}
-
-fn launched(launch: Launch) -> List<Rock>? { launch.rocks() }
-fn joined(rocks: List<Rock>, launch: Launch) -> List<Rock>? { rocks + launch.rocks() }
-
-fn stepped(rocks: List<Rock>, search: Search) -> List<Rock>? {
-  physics.after_step(rocks, search: search)
-}
 
 pub fn Flight.new(launch: Launch) -> Flight {
   claim result.launch == launch and result.second is none and result.steps == 0
@@ -178,27 +143,6 @@ pub fn Flight.with_second(self, second: Launch) -> Flight? {
   logbook.add_moon(rock_count)
   Flight { ..sky, second, rocks: sky.rocks + second.rocks(), steps: 0, logbook }
 }
-
-// The later logbook has the first moon's rocks as this one does, with one more look at the real
-// rocks for each of these further hours.
-spec fn Flight.is_carried_on(self, later: Logbook, hours: Int) -> Bool {
-  0 <= hours and later.tracks.size >= @rocks.size and every i, track in @logbook.tracks {
-    every look in 0..25 {
-      if look + hours < 25 {
-        later.tracks[i][look] == track[look + hours]
-      } else {
-        seen_after(@hours_run_on + look + hours - 24, @launch) is some(seen)
-          and seen.get(i) == later.tracks[i][look]
-      }
-    }
-  }
-}
-
-spec fn seen_after(hours: Int, launch: Launch) -> List<Sighting>? {
-  looked_at(try rocks_left(hours, launch))
-}
-
-fn looked_at(rocks: List<Rock>) -> List<Sighting>? { clumps.look(rocks) }
 
 fn is_start_clear(rocks: [Rock]) -> Bool { not rocks.any(rock => is_in_the_way(rock)) }
 
