@@ -3,11 +3,15 @@ import widgets/toasts
 import ./album
 import ./progress
 import ./rules/census { Census, Speck }
-import ./rules/flight { Flight, hours_in_flight, longest_wait }
+import ./rules/flight { Flight, longest_wait }
 import ./rules/launch { Launch, steps_per_hour }
 import ./rules/order { Order }
 import ./rules/portrait { Portrait }
 
+// Where the game stands. A second moon is aimed at the sky as it will be when its delay is over.
+pub type Scene = aiming_first | aiming_second(Flight) | flying(Flight) | finished(Flight)
+
+// A scene, whichever moon it's for.
 pub type Phase = aiming | flying | finished
 
 pub table Pace | label: Str | factor: F64 {
@@ -17,31 +21,52 @@ pub table Pace | label: Str | factor: F64 {
 }
 
 pub var order = Order.first_ring
-pub var phase = Phase.aiming
+pub var scene = Scene.aiming_first
 pub var pace = Pace.normal
 pub var is_paused = false
 pub var is_skipping = false
 
-pub var first_launch = Launch { moon: :pearl, height: 60, speed: 80, spin: 0 }
-pub var second_launch: Launch? = none
+// A scene changes at every frame of a flight, so markup reads these, which change less often.
+pub live phase: Phase = match @scene {
+  :aiming_first | :aiming_second(_) => :aiming
+  :flying(_) => :flying
+  :finished(_) => :finished
+}
 
-// Once a second moon has been added, these are the skies that a try at it can start from, by its
-// delay. Each hour is worked out when it's first needed, and kept so that the slider stays quick.
+pub live is_second_moon = match @scene {
+  :aiming_first => false
+  :aiming_second(_) => true
+  :flying(flight) | :finished(flight) => flight.second is not none
+}
+
+pub live sent = @scene.flight().map(flight => (flight.launch, flight.second))
+pub live hour = @scene.flight()?.hour() else 0
+pub live hours_waited = @scene.flight()?.hours_waited() else 0
+
+fn Scene.flight(self) -> read Flight? {
+  if self is :flying(flight) | :finished(flight) { flight } else { none }
+}
+
+// What the controls remember for each moon. The second has nothing until it's added or set up.
+var first_launch = Launch { moon: :pearl, height: 60, speed: 80, spin: 0 }
+var second_launch: Launch? = none
+
+// The one that's in the controls now.
+pub live launch = if @is_second_moon {
+  @second_launch else panic("a second moon was added without a launch")
+} else {
+  @first_launch
+}
+
+// The skies that a second moon can be aimed at, by its delay, from the one that the first week
+// left. Each is worked out when it's first needed, and kept so that the slider stays quick.
 var skies: List<Flight> = []
-pub live is_second_moon = not @skies.is_empty()
-pub live can_add_moon = @phase == :finished and not @is_second_moon and @order.allows_second_moon()
 
-// The launch that's in the controls. A second one begins as a copy of the first.
-pub live launch = if @is_second_moon { @second_launch else @first_launch } else { @first_launch }
-pub live second_in_play = if @is_second_moon { some(@launch) } else { none }
-
-// The latest flight. It changes at every frame, so views use the three vars below it instead.
-pub var flight: Flight? = none
+// The scene's rocks at their latest hourly look. They take too long to work out at every frame.
 pub var specks: List<Speck> = []
-pub var hour = 0
-pub var hours_waited = 0
 pub live census = Census.of(@specks)
 pub live has_result = @phase == :finished and @order.has_result(@is_second_moon)
+pub live can_add_moon = @phase == :finished and not @is_second_moon and @order.allows_second_moon()
 pub live is_filled = @has_result and @order.is_filled_by(@census)
 
 pub var portrait: Portrait? = none
@@ -52,15 +77,17 @@ pub var last_tries = Map<Order, Census>()
 // The part of a step that's due but not yet taken. Drawing it keeps slow motion smooth.
 pub var step_due = 0.0
 
-// What's flown and judged is the launches that the page shows, and only a whole week is judged.
-tested claim if @phase != :aiming {
-  @flight is some(flown) and flown.launch == @first_launch and flown.second == @second_in_play
+// What's flown and judged is the launches that were chosen, and only a whole week is judged.
+tested claim if @sent is some((first, second)) {
+  first == @first_launch and (second is none or second == @second_launch)
 }
 
-tested claim if @phase == :finished { @flight is some(flown) and flown.is_over() }
+tested claim if @scene is :finished(flight) { flight.is_over() }
 
 // A second moon only goes where it's allowed, and is aimed at the sky that the first one left, as
 // it will be when the delay is over.
+tested claim @skies.is_empty() != @is_second_moon
+
 tested claim every delay, sky in @skies {
   @order.allows_second_moon()
     and sky.is_over()
@@ -69,10 +96,7 @@ tested claim every delay, sky in @skies {
     and sky.hours_run_on == delay
 }
 
-tested claim if @is_second_moon and @phase == :aiming {
-  @skies.get(@launch.delay) is some(sky) and @flight?.rocks == sky.rocks
-}
-
+tested claim if @scene is :aiming_second(sky) { @skies.get(@launch.delay)?.rocks == sky.rocks }
 tested claim @first_launch.delay == 0
 
 // Changing to another order calls off any flight, so none is judged by an order it wasn't sent for.
@@ -84,16 +108,23 @@ pub fn choose(chosen: Order) {
 
 pub fn aim(chosen: Launch) {
   if @phase != :aiming { return }
-  is_another_hour = chosen.delay != @launch.delay
-  if @is_second_moon { @second_launch = chosen } else { @first_launch = chosen }
-  if is_another_hour { show_delayed_sky() }
+  if @is_second_moon { aim_second(chosen) } else { @first_launch = chosen }
+}
+
+fn aim_second(second: Launch) {
+  @second_launch = second
+  if @scene is :aiming_second(shown) and shown.hours_run_on == second.delay { return }
+  while @skies.size <= second.delay { @skies.push(@skies[@skies.size - 1].delayed(@skies.size)) }
+
+  @specks = @skies[second.delay].specks()
+  @scene = :aiming_second(@skies[second.delay])
 }
 
 pub fn set_up(chosen: Order, first: Launch, second: Launch?) {
+  start_over()
   @order = chosen
   @first_launch = first
   @second_launch = second
-  start_over()
 }
 
 // A hint's second launch only suits the sky that its first one leaves.
@@ -101,68 +132,50 @@ pub live hint_starts_over =
   @is_second_moon and @order.needs_second_moon() and @first_launch != @order.example()
 
 pub fn take_hint() {
-  if not @order.needs_second_moon() {
-    aim(Launch { ..@order.example(), delay: @launch.delay })
-  } else if @is_second_moon and not @hint_starts_over {
-    @second_launch = @order.second_example()
-    show_delayed_sky()
-  } else {
-    set_up(@order, @order.example(), @order.second_example())
+  match @order.second_example() {
+    none => aim(Launch { ..@order.example(), delay: @launch.delay })
+    some(second) if @is_second_moon and not @hint_starts_over => aim(second)
+    some(second) => set_up(@order, @order.example(), second)
   }
 }
 
 pub fn send_moon() {
-  if @phase != :aiming { return }
-  fresh = if @is_second_moon {
-    @skies[@launch.delay].with_second(@launch)
-  } else {
-    some(Flight(@launch))
+  flight = match @scene {
+    :aiming_first => Flight(@launch)
+    :aiming_second(sky) => sky.with_second(@launch) else {
+      toasts.show(
+        "Rocks were still in the way after {longest_wait} hours, so the second moon wasn't sent.",
+        kind: :warning,
+      )
+
+      return
+    }
+    :flying(_) | :finished(_) => return
   }
 
-  show(fresh else {
-    toasts.show(
-      "Rocks were still in the way after {longest_wait} hours, so the second moon wasn't sent.",
-      kind: :warning,
-    )
-
-    return
-  })
-
+  @specks = flight.specks()
+  @scene = :flying(flight)
   @step_due = 0.0
   @is_paused = false
   @is_skipping = false
-  @phase = :flying
 }
 
-fn show(shown: Flight) {
-  @specks = shown.specks()
-  @hour = shown.hour()
-  @hours_waited = shown.hours_waited()
-  @flight = shown
-}
-
-fn show_delayed_sky() {
-  while @skies.size <= @launch.delay { @skies.push(@skies[@skies.size - 1].delayed(@skies.size)) }
-
-  show(@skies[@launch.delay])
-}
-
+// A second launch begins as a copy of the first.
 pub fn add_second_moon() {
-  if not @can_add_moon { return }
-  @skies = [@flight else panic("a week has finished without a flight")]
-  @second_launch = @launch
-  aim_again()
+  if @can_add_moon and @scene is :finished(first_week) {
+    @skies = [first_week]
+    aim_second(@second_launch else @first_launch)
+  }
 }
 
 // Goes back to the latest moon's launch.
 pub fn aim_again() {
-  if @is_second_moon { show_delayed_sky() }
-  @phase = :aiming
+  if @is_second_moon { aim_second(@launch) } else { @scene = :aiming_first }
 }
 
 pub fn start_over() {
+  @scene = :aiming_first
   @skies = []
-  @phase = :aiming
 }
 
 pub fn toggle_pause() { @is_paused = not @is_paused }
@@ -196,29 +209,27 @@ fn hours_per_second() -> F64 {
 }
 
 fn take_due_steps() {
-  if edit @flight is some(flight) {
+  hour_before = @hour
+  if edit @scene is :flying(flight) {
     while @step_due >= 1.0 {
       flight.step()
       @step_due -= 1.0
     }
 
-    if flight.hour() != @hour {
-      @hour = flight.hour()
-      @specks = flight.specks()
-    }
+    if flight.hour() != hour_before { @specks = flight.specks() }
   }
 
-  if @hour == hours_in_flight { finish() }
+  if @scene is :flying(flight) and flight.is_over() { finish(flight) }
 }
 
-fn finish() {
-  @phase = :finished
+fn finish(flight: Flight) {
+  @scene = :finished(flight)
   @portrait = none
   if not @has_result { return }
   taken = Portrait {
     order: @order,
-    launch: @first_launch,
-    second: @second_in_play,
+    launch: flight.launch,
+    second: flight.second,
     specks: @specks,
     taken: Clock.now(),
   }

@@ -9,16 +9,16 @@ import ./tally { Tally }
 
 pub view Desk() {
   <tabs.Panel id="orders" class="desk">
-    if game.phase == :aiming {
-      <OrderCard order={game.order} census={game.last_tries.get(game.order)}/>
-      <Controls/>
-    } else {
+    if game.sent is some((first, second)) {
       <OrderCard order={game.order} census={game.census}/>
-      <Tally census={game.census} has_two_moons={game.is_second_moon}/>
+      <Tally/>
       <div class="sent">
-        for line in words.launches(game.first_launch, game.second_in_play) { <p>{line}</p> }
+        for line in words.launches(first, second) { <p>{line}</p> }
         if game.is_second_moon { <p>{words.wait(game.hours_waited)}</p> }
       </div>
+    } else {
+      <OrderCard order={game.order} census={game.last_tries.get(game.order)}/>
+      <Controls/>
     }
     <Buttons/>
   </tabs.Panel>

@@ -19,10 +19,12 @@ import ./playback { Playback }
 import ./verdict { Verdict }
 
 live planned = Plan(game.launch)
-live result = if game.phase == :finished { some(Still.of(game.specks)) } else { none }
+
+// This is only read, and so only worked out, when a week has finished.
+live result = Still.of(game.specks)
 
 // With reduced motion, the finished sky stands still at the moment that its portrait shows.
-live resting_time = @result.map(still => still.best_time()) else 0.0
+live resting_time = if game.phase == :finished { @result.best_time() } else { 0.0 }
 
 var eye = camera.aiming
 var flashes = Flashes()
@@ -46,7 +48,14 @@ fn animate(canvas: HTMLCanvasElement) {
 fn advance(seconds: F64) {
   @eye = @eye.eased(camera_goal(), seconds)
   if hands.steered is some(view) { @eye = Camera { ..view, tilt: @eye.tilt } }
-  if game.flight is some(flight) { @flashes.follow(flight.rocks, seconds) }
+
+  // Flashes age even where they aren't painted, so a second week doesn't begin with old ones.
+  match game.scene {
+    :aiming_first => @flashes.follow([], seconds)
+    :aiming_second(aimed_at) => @flashes.follow(aimed_at.rocks, seconds)
+    :flying(flight) | :finished(flight) => @flashes.follow(flight.rocks, seconds)
+  }
+
   if game.phase != :finished { @ring_time = 0.0 }
   if Window.matches_media("(prefers-reduced-motion)") {
     @ring_time = @resting_time
@@ -59,42 +68,40 @@ fn advance(seconds: F64) {
 }
 
 fn camera_goal() -> Camera {
-  if @result is some(still) { return still.camera() }
-  if game.phase == :flying and game.flight is some(flight) {
-    return camera.following(flight.rocks, game.hour)
+  match game.scene {
+    :aiming_first => camera.aiming
+    :aiming_second(aimed_at) => camera.aiming_among(aimed_at.rocks)
+    :flying(flight) => camera.following(flight.rocks, flight.hour())
+    :finished(_) => @result.camera()
   }
-
-  if game.is_second_moon and game.flight is some(flight) {
-    return camera.aiming_among(flight.rocks)
-  }
-
-  camera.aiming
 }
 
 fn paint(context: Pen, lens: Lens) {
   planet = game.order.planet
   sky.paint_space(context, lens.size, planet)
-  if @result is some(still) {
-    rings.paint(context, lens, planet, still, @eye.tilt, @ring_time)
-    return
-  }
-
-  sky.paint_planet(context, lens, planet)
-  if game.phase == :aiming and game.is_second_moon and game.flight is some(flight) {
-    stream.paint_rocks(context, lens, flight.rocks, game.specks, 0.0)
-    @planned.paint(context, lens, @seconds_shown, @moon_angle)
-    taken = words_over_the_sky() + @planned.areas(lens)
-    marks.paint(context, marks.while_aiming(lens, flight.rocks, game.specks, taken))
-  } else if game.phase == :aiming {
-    @planned.paint(context, lens, @seconds_shown, @moon_angle)
-  } else if game.flight is some(flight) {
-    ahead = game.step_due * physics.step_time
-    stream.paint_rocks(context, lens, flight.rocks, game.specks, ahead)
-    if game.hour >= 20 {
-      marks.paint(context, marks.in_flight(lens, flight.rocks, game.specks, ahead))
+  match game.scene {
+    :aiming_first => {
+      sky.paint_planet(context, lens, planet)
+      @planned.paint(context, lens, @seconds_shown, @moon_angle)
     }
+    :aiming_second(aimed_at) => {
+      sky.paint_planet(context, lens, planet)
+      stream.paint_rocks(context, lens, aimed_at.rocks, game.specks, 0.0)
+      @planned.paint(context, lens, @seconds_shown, @moon_angle)
+      taken = words_over_the_sky() + @planned.areas(lens)
+      marks.paint(context, marks.while_aiming(lens, aimed_at.rocks, game.specks, taken))
+    }
+    :flying(flight) => {
+      sky.paint_planet(context, lens, planet)
+      ahead = game.step_due * physics.step_time
+      stream.paint_rocks(context, lens, flight.rocks, game.specks, ahead)
+      if flight.hour() >= 20 {
+        marks.paint(context, marks.in_flight(lens, flight.rocks, game.specks, ahead))
+      }
 
-    @flashes.paint(context, lens, flight.rocks)
+      @flashes.paint(context, lens, flight.rocks)
+    }
+    :finished(_) => rings.paint(context, lens, planet, @result, @eye.tilt, @ring_time)
   }
 }
 
@@ -112,7 +119,7 @@ pub view Stage() {
       id="sky"
       class.grab={hands.can_grab}
       role="img"
-      aria-label={description()}
+      aria-label={@description}
       tabindex={if game.phase == :aiming { none } else { some(0) }}
       on.mount={await animate(element)}
       on.pointerdown={hands.press(event, @eye, @planned)}
@@ -152,11 +159,13 @@ fn sky_size() -> Vector {
   Vector { x: F64(canvas.client_width), y: F64(canvas.client_height) }
 }
 
-fn description() -> Text {
-  match game.phase {
-    :aiming if game.is_second_moon => "{game.launch.moon.label}'s path past {game.order.planet.label}. The first moon left {words.tally(game.census)}."
-    :aiming => "{game.launch.moon.label}'s path past {game.order.planet.label}"
-    :flying => "{game.launch.moon.label} in flight round {game.order.planet.label}"
-    :finished => words.caption(game.census)
+live description = {
+  (moon, planet) = (game.launch.moon.label, game.order.planet.label)
+  match game.scene {
+    :aiming_first => "{moon}'s path past {planet}"
+    :aiming_second(_) =>
+      "{moon}'s path past {planet}. The first moon left {words.tally(game.census)}."
+    :flying(_) => "{moon} in flight round {planet}"
+    :finished(_) => words.caption(game.census)
   }
 }
