@@ -3,13 +3,13 @@ import widgets/toasts
 import ./album
 import ./progress
 import ./rules/census { Census, Speck }
-import ./rules/flight { Flight, longest_wait }
+import ./rules/flight { Flight, Interlude, longest_wait }
 import ./rules/launch { Launch, steps_per_hour }
 import ./rules/order { Order }
 import ./rules/portrait { Portrait }
 
 // Where the game stands. A second moon is aimed at the sky as it will be when its delay is over.
-pub type Scene = aiming_first | aiming_second(Flight) | flying(Flight) | finished(Flight)
+pub type Scene = aiming_first | aiming_second(Interlude) | flying(Flight) | finished(Flight)
 
 // A scene, whichever moon it's for.
 pub type Phase = aiming | flying | finished
@@ -41,7 +41,7 @@ pub live is_second_moon = match @scene {
 
 pub live sent = @scene.flight().map(flight => (flight.launch, flight.second))
 pub live hour = @scene.flight()?.hour() else 0
-pub live hours_waited = @scene.flight()?.hours_waited() else 0
+pub live hours_waited = @scene.flight()?.hours_waited else 0
 
 fn Scene.flight(self) -> read Flight? {
   if self is :flying(flight) | :finished(flight) { flight } else { none }
@@ -60,7 +60,7 @@ pub live launch = if @is_second_moon {
 
 // The skies that a second moon can be aimed at, by its delay, from the one that the first week
 // left. Each is worked out when it's first needed, and kept so that the slider stays quick.
-var skies: List<Flight> = []
+var skies: List<Interlude> = []
 
 // The scene's rocks at their latest hourly look. They take too long to work out at every frame.
 pub var specks: List<Speck> = []
@@ -89,11 +89,7 @@ tested claim if @scene is :finished(flight) { flight.is_over() }
 tested claim @skies.is_empty() != @is_second_moon
 
 tested claim every delay, sky in @skies {
-  @order.allows_second_moon()
-    and sky.is_over()
-    and sky.launch == @first_launch
-    and sky.second is none
-    and sky.hours_run_on == delay
+  @order.allows_second_moon() and sky.launch == @first_launch and sky.hours == delay
 }
 
 tested claim if @scene is :aiming_second(sky) { @skies.get(@launch.delay)?.rocks == sky.rocks }
@@ -113,7 +109,7 @@ pub fn aim(chosen: Launch) {
 
 fn aim_second(second: Launch) {
   @second_launch = second
-  if @scene is :aiming_second(shown) and shown.hours_run_on == second.delay { return }
+  if @scene is :aiming_second(shown) and shown.hours == second.delay { return }
   while @skies.size <= second.delay { @skies.push(@skies[@skies.size - 1].delayed(@skies.size)) }
 
   @specks = @skies[second.delay].specks()
@@ -163,7 +159,7 @@ pub fn send_moon() {
 // A second launch begins as a copy of the first.
 pub fn add_second_moon() {
   if @can_add_moon and @scene is :finished(first_week) {
-    @skies = [first_week]
+    @skies = [Interlude(first_week)]
     aim_second(@second_launch else @first_launch)
   }
 }

@@ -115,7 +115,7 @@ test "a moon that's delayed 24 hours starts in the sky that was shown, and gets 
   expect tab.texts(css(".tally b")) == ["458", "64", "50", "35", "35", "67", "11"]
 }
 
-// These have what the page says of a wait. How long a wait lasts is tested with the rules.
+// These have what the page says of a wait. How long a wait lasts is in rules/interlude.tests.
 test "the page says how long a second moon waited, and a try that's called off changes nothing" {
   set_time_limit(3m)
   (code, waited) = each(("lychee_44_86_-12", "1 hour"), ("bonbon_78_81_4", "2 hours"))

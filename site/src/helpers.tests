@@ -1,7 +1,7 @@
 // What several files of tests share: first for the rules, and then for the page.
 import test_tabs { BrowserTab, becomes_true, css, open_blank_tab, role }
 import ./rules/census { Census }
-import ./rules/flight { Flight }
+import ./rules/flight { Flight, Interlude }
 import ./rules/launch { Launch }
 import ./rules/material { Material, Mix }
 import ./rules/rock { Place, Rock }
@@ -9,9 +9,11 @@ import ./rules/vector { Vector }
 
 pub fn launch_of(code: Str) -> Launch { Launch.from_code(code) else panic("that's no launch") }
 
+pub fn sky_left_by(code: Str) -> Interlude { Interlude(Flight.finished(launch_of(code))) }
+
 // The second moon at its start.
 pub fn second_start(first: Str, second: Str) -> Flight {
-  sky = Flight.finished(launch_of(first)).delayed(launch_of(second).delay)
+  sky = sky_left_by(first).delayed(launch_of(second).delay)
   sky.with_second(launch_of(second)) else panic("it wasn't sent")
 }
 

@@ -1,4 +1,4 @@
-import ../helpers { rock_at }
+import ../helpers { rock_at, sky_left_by }
 import ../rules/flight { Flight }
 import ../rules/launch { Launch }
 
@@ -50,7 +50,7 @@ test "the view for aiming takes in any rock that's aloft" (x: i8, y: i8) {
 
 test "at every delay, a phone's sky has all the rocks, and room above them for a moonlet's number" {
   set_time_limit(2m)
-  var sky = Flight.finished(Launch { moon: :pearl, height: 25, speed: 70, spin: 0 })
+  var sky = sky_left_by("pearl_25_70_0")
   for delay in 0..=24 {
     sky = sky.delayed(delay)
     lens = Lens(aiming_among(sky.rocks), Vector { x: 390.0, y: 209.0 })

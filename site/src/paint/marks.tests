@@ -1,6 +1,5 @@
-import ../helpers { launch_of, rock_at }
+import ../helpers { launch_of, rock_at, sky_left_by }
 import ../rules/census { Census }
-import ../rules/flight { Flight }
 import ../rules/launch { Launch }
 import ./plan { Plan }
 
@@ -11,7 +10,7 @@ test "while a second moon is aimed, a moonlet that's drawn out is marked like th
   (code, delay, sizes) =
     each(("bonbon_81_75_11", 3, [114, 34, 27, 17]), ("bonbon_91_73_11", 19, [162, 21, 16, 10]))
 
-  sky = Flight.finished(launch_of(code)).delayed(delay)
+  sky = sky_left_by(code).delayed(delay)
   lens = Lens(camera.aiming_among(sky.rocks), Vector { x: 732.0, y: 745.0 })
   expect counts_of(while_aiming(lens, sky.rocks, sky.specks(), [])) == sizes
 }
@@ -83,7 +82,7 @@ test "at every delay after a real flight, every moonlet's number can be read on 
   set_time_limit(2m)
   code = each("pearl_25_70_0", "bonbon_81_75_11", "bonbon_80_70_15", "bonbon_49_120_-14")
   plan = Plan(launch_of(code))
-  var sky = Flight.finished(launch_of(code))
+  var sky = sky_left_by(code)
   for delay in 0..=24 {
     sky = sky.delayed(delay)
     specks = sky.specks()

@@ -1,8 +1,7 @@
-import ../helpers { flown, launch_of, second_start }
+import ../helpers { counts, flown, launch_of, rows, second_start }
 import ./escape
 import ./logbook { Fate }
 import ./material { Mix }
-import ./vector { Vector }
 
 fn angular_momentum(rocks: [Rock]) -> F64 {
   rocks.sum(rock => rock.mass() * rock.position.cross(rock.velocity))
@@ -90,6 +89,48 @@ test "moonlets of 10 and 17 that meet in a flight's last hours are counted as on
   expect parts.values().sorted() == [10, 17]
 }
 
+test "a second moon joins the tally whole, and each moon's rocks are told apart" {
+  set_time_limit(3m)
+  first = Flight.finished(launch_of("lychee_55_80_15"))
+  expect counts(first) == [115, 163, 1, 81]
+
+  second = Interlude(first).with_second(launch_of("pearl_100_140_0")) else panic("it wasn't sent")
+  expect second.hours_waited == 0 and second.rocks[..360] == first.rocks
+  expect counts(second) == [115, 360, 163, 1, 81]
+  expect Material.all.map(material => rows(second.census()).sum(mix => mix.of(material)))
+    == [540, 0, 90, 90]
+
+  escaped = flown(second).census().escaped
+  expect (escaped.total(), escaped.from(:first), escaped.from(:second)) == (441, 81, 360)
+}
+
+test "in an empty sky, a second moon does just what it does alone" {
+  set_time_limit(3m)
+  second = flown(second_start("pearl_100_140_0", "lychee_55_80_15"))
+  expect second.rocks[360..] == Flight.finished(launch_of("lychee_55_80_15")).rocks
+  expect counts(second) == [115, 163, 1, 441]
+  expect rows(second.census()).map(mix => mix.from(:second)) == [115, 163, 1, 81]
+}
+
+test "in an empty sky, a delayed moon does just what it does alone" {
+  set_time_limit(3m)
+  second = flown(second_start("pearl_100_140_0", "lychee_55_80_15_24h"))
+  expect second.rocks[360..] == Flight.finished(launch_of("lychee_55_80_15")).rocks
+  expect counts(second) == [115, 163, 1, 441]
+}
+
+test "a second moon that has waited, or been delayed, still flies for 168 hours" {
+  set_time_limit(3m)
+  var flight = second_start("bonbon_78_81_4", each("pearl_100_140_0", "pearl_100_140_0_24h"))
+  var steps = 0
+  while not flight.is_over() {
+    flight.step()
+    steps += 1
+  }
+
+  expect steps == 168 * 18
+}
+
 // Rubble is chaotic, so the least change to any step would show in this sum. Links rely on it not
 // changing.
 fn fingerprint(flight: Flight) -> F64 {
@@ -123,46 +164,4 @@ test "two-moon flights that take a large clump to the edge end as recorded, to t
   set_time_limit(4m)
   expect fingerprint(second_start("pearl_25_70_0", "apricot_25_70_0")) == -236.46479385145972
   expect fingerprint(second_start("bonbon_78_81_4", "pearl_45_75_10")) == 507.02397332544297
-}
-
-const any_launch = Launch { moon: :pearl, height: 30, speed: 80, spin: 0 }
-
-// A finished week that no launch would give, with a rock in a circular orbit through each point.
-// They're too small to pull each other off their times, even over two days.
-fn week_that_left(points: [Vector]) -> Flight {
-  var rocks = any_launch.rocks().map(rock => Rock { ..rock, place: :escaped })
-  for i, position in points {
-    velocity = position.perpendicular() / position.length().pow(1.5)
-    rocks[i] = Rock { ..rocks[i], radius: 0.001, position, velocity, place: :aloft }
-  }
-
-  Flight { launch: any_launch, logbook: Logbook(clumps.look(rocks)), rocks, steps: last_step }
-}
-
-fn wait_after(points: [Vector], delay: Delay = 0) -> Int? {
-  sky = week_that_left(points).delayed(delay)
-  sky.with_second(Launch { ..any_launch, delay }).map(flight => flight.hours_waited())
-}
-
-test "a second moon waits for an aloft rock within 25,000 km, and for no other" {
-  // The rocks that have escaped are all lying at the start.
-  expect wait_after([]) == 0
-  expect wait_after([start + Vector { x: 0.5 }]) == 1
-  expect wait_after([start + Vector { x: 0.5001 }]) == 0
-}
-
-// One rock of this train comes to the start each hour, since an hour is 1.44 units of time.
-fn train(hours: Size) -> List<Vector> {
-  List.filled_by(hours, hour => start.turned(-F64(hour) * 1.44 / 6.0.pow(1.5)))
-}
-
-test "a second moon waits 24 hours from the end of its delay, and no longer" {
-  delay = each(0, 1, 24)
-  expect wait_after(train(delay + 24), delay: delay) == 24
-  expect wait_after(train(delay + 25), delay: delay) is none
-}
-
-test "a delayed moon waits for the rocks that are in its way then, and not for earlier ones" {
-  passing_at_five = train(6)[5..]
-  expect [0, 3, 4, 5, 6].map(delay => wait_after(passing_at_five, delay: delay)) == [0, 0, 0, 1, 0]
 }

@@ -1,5 +1,4 @@
-// The words that a flight's claims use. They say what the physics alone makes of the launches, and
-// the page runs none of them.
+// The words that the claims of Flight and Interlude use. The page runs none of them.
 part of flight
 
 // The first moon's rocks, so many steps after its launch.
@@ -51,16 +50,44 @@ spec fn is_up_to_date(logbook: Logbook, rocks: [Rock]) -> Bool {
 
 // The later logbook has the first moon's rocks as this one does, with one more look at the real
 // rocks for each of these further hours.
-spec fn Flight.is_carried_on(self, later: Logbook, hours: Int) -> Bool {
+spec fn Interlude.is_carried_on(self, later: Logbook, hours: Int) -> Bool {
   newest = looks_kept - 1
   0 <= hours and later.tracks.size >= @rocks.size and every i, track in @logbook.tracks {
     every look in 0..=newest {
       if look + hours <= newest {
         later.tracks[i][look] == track[look + hours]
       } else {
-        seen_after(@hours_run_on + hours - (newest - look), @launch) is some(seen)
+        seen_after(@hours + hours - (newest - look), @launch) is some(seen)
           and seen.get(i) == later.tracks[i][look]
       }
     }
   }
+}
+
+// There's a speck for each rock, with its material, its position, its moon and the logbook's fate.
+spec fn are_specks_of(specks: [Speck], rocks: [Rock], logbook: Logbook) -> Bool {
+  specks.size == rocks.size == logbook.tracks.size and every i, speck in specks {
+    speck.material == rocks[i].material
+      and identical(speck.position, rocks[i].position)
+      and (speck.origin == :first) == (i < 360)
+      and speck.fate == logbook.fate(i)
+  }
+}
+
+spec fn agree_on_losses(specks: [Speck], rocks: [Rock]) -> Bool {
+  specks.size == rocks.size and every i, speck in specks {
+    (speck.fate == :fallen) == (rocks[i].place == :fallen)
+      and (speck.fate == :escaped) == (rocks[i].place == :escaped)
+  }
+}
+
+// The census is of these specks, and adds up to the moons that were sent, material by material.
+spec fn counts_every_rock(census: Census, specks: [Speck], first: Launch, second: Launch?) -> Bool {
+  census.sorts(specks)
+    and census.traces(specks)
+    and census.all_rocks() == rocks_sent(second)
+    and every material: Material {
+      census.all_of(material)
+        == range_list(0, rocks_sent(second)).count(i => material_at(i, first, second) == material)
+    }
 }

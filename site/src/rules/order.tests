@@ -1,5 +1,5 @@
 import ../helpers { census_of, flown }
-import ./flight { Flight }
+import ./flight { Flight, Interlude }
 import ./material { Mix }
 
 test "each order is filled by its example" {
@@ -8,7 +8,7 @@ test "each order is filled by its example" {
   var flight = Flight.finished(order.example())
   expect (order.second_example() is not none) == order.needs_second_moon()
   if order.second_example() is some(second) {
-    flight = flown(flight.with_second(second) else panic("it wasn't sent"))
+    flight = flown(Interlude(flight).with_second(second) else panic("it wasn't sent"))
   }
 
   expect order.is_filled_by(flight.census())

@@ -1,8 +1,10 @@
 import test_tabs { BoundingBox, BrowserTab, TestColor, css, open_blank_tab, role, wait }
-import ../helpers { launch_of, open_page, plan, reach_second_moon, send_and_skip, tab_to }
+import ../helpers {
+  launch_of, open_page, plan, reach_second_moon, send_and_skip, sky_left_by, tab_to,
+}
 import ../paint/color
 import ../paint/still { Body }
-import ../rules/flight { Flight }
+import ../rules/flight { Flight, Interlude }
 import ../rules/launch { Launch, start }
 import ../rules/order { Order }
 import ../rules/vector { Vector }
@@ -247,12 +249,12 @@ test "while a second moon is aimed, the first one's rocks are shown and stand st
 
 test "the delay's slider shows the rocks where they'll be at its hour, standing still" {
   set_time_limit(3m)
-  week = Flight.finished(Launch { moon: :lychee, height: 100, speed: 90, spin: -8 })
+  left = sky_left_by("lychee_100_90_-8")
   tab = open_page(address: "/?order=free_play&launch=lychee_100_90_-8")
   reach_second_moon(tab)
-  var before = week.rocks[200].position
+  var before = left.rocks[200].position
   for delay in [24, 7, 0] {
-    rocks = week.delayed(delay).rocks
+    rocks = left.delayed(delay).rocks
     view = camera.aiming_among(rocks)
     tab.type("Delay", "{delay}")
     for _ in 0..2 {
@@ -275,7 +277,7 @@ fn has_ink(tab: BrowserTab, pixel: Vector) -> Bool {
 
 // The numbers that are on the canvas and clear of the words over it, from the largest. The second
 // moon's launch has to be as it began, a copy of the first.
-fn numbers_to_read(tab: BrowserTab, sky: Flight) -> List<Int> {
+fn numbers_to_read(tab: BrowserTab, sky: Interlude) -> List<Int> {
   box = tab.bounding_box(canvas)
   words = tab.bounding_boxes(css(".tip, .counts"))
   lens = Lens(camera.aiming_among(sky.rocks), Vector { x: box.width, y: box.height })
@@ -300,13 +302,13 @@ test "on a phone that's on its side, both moonlets' numbers can be read after a 
   reach_second_moon(tab)
   tab.type("Delay", "24")
   wait(5s)
-  expect numbers_to_read(tab, Flight.finished(launch_of("pearl_25_70_0")).delayed(24)) == [34, 15]
+  expect numbers_to_read(tab, sky_left_by("pearl_25_70_0").delayed(24)) == [34, 15]
 }
 
 test "a drawn-out moonlet's number, and those near the words, can be read on screens of each kind" {
   set_time_limit(3m)
   (code, delay) = each(("bonbon_81_75_11", 3), ("pearl_25_70_0", 24))
-  sky = Flight.finished(launch_of(code)).delayed(delay)
+  sky = sky_left_by(code).delayed(delay)
   tab = open_page(address: "/?launch={code}")
   reach_second_moon(tab)
   tab.type("Delay", "{delay}")
