@@ -1,7 +1,7 @@
 // Circles the moonlets, and says how many rocks each has.
 import browser
 import math { pi }
-import ../rules/census { Speck }
+import ../rules/census { Speck, moonlet_members }
 import ../rules/rock { Rock }
 import ../rules/vector { Vector }
 import ./area { Area }
@@ -9,8 +9,15 @@ import ./camera { Lens }
 import ./color
 import ./pen { Pen, circle, label, outline }
 
+// From a moonlet's outermost center to its circle, in pixels.
+const circle_gap = 7.0
+
 // From a circle to the middle of its number, in pixels.
 const number_gap = 9.0
+
+// A heap of rocks reaches about 0.016 times the square root of their number from its middle. A
+// moonlet that reaches farther than this many times is being drawn out into a stream.
+const widest_heap = 0.04
 
 // A circle round a moonlet, and the pixel where its count is written.
 pub data Mark { count: Int, center: Vector, radius: F64, number: Vector }
@@ -19,7 +26,7 @@ pub data Mark { count: Int, center: Vector, radius: F64, number: Vector }
 pub fn in_flight(lens: Lens, rocks: [Rock], specks: [Speck], ahead: F64) -> List<Mark> {
   // A circle round a moonlet that's being drawn out into a stream would only be clutter.
   of_every_moonlet(lens, rocks, specks, ahead)
-    .filter(mark => mark.radius <= 0.04 * F64(mark.count).sqrt() * lens.scale + 7.0)
+    .filter(mark => mark.radius <= widest_heap * F64(mark.count).sqrt() * lens.scale + circle_gap)
 }
 
 // Every moonlet is marked. Its number keeps off the planet, the other marks and what's `taken`.
@@ -36,20 +43,14 @@ pub fn while_aiming(lens: Lens, rocks: [Rock], specks: [Speck], taken: [Area]) -
 }
 
 fn of_every_moonlet(lens: Lens, rocks: [Rock], specks: [Speck], ahead: F64) -> List<Mark> {
-  var members = Map<Int, List<Vector>>()
-  for index, speck in specks {
-    if speck.fate is :moonlet(clump) {
-      rock = rocks[index]
-      members.get_or_insert(clump, []).push(lens.pixel(rock.position + rock.velocity * ahead))
-    }
-  }
-
-  members.values().map(pixels => around(pixels))
+  moonlet_members(specks).map(members => {
+    around(members.map(i => lens.pixel(rocks[i].position + rocks[i].velocity * ahead)))
+  })
 }
 
 fn around(pixels: [Vector]) -> Mark {
   center = vector.mean(pixels)
-  radius = (pixels.map(pixel => (pixel - center).length()).max() else 0.0) + 7.0
+  radius = (pixels.map(pixel => (pixel - center).length()).max() else 0.0) + circle_gap
   Mark { count: pixels.size, center, radius, number: center - Vector { y: radius + number_gap } }
 }
 

@@ -12,6 +12,18 @@ import ./rubble
 // The speed arrow is one planet radius long at the slowest speed, and grows from there.
 const speed_per_length = 35.0
 
+// A knob's radius, and the room that's kept clear round it, in pixels.
+const knob_radius = 7.0
+const knob_margin = 3.0
+
+// The spin's arrow curls round the moon at this radius, and its barbs end at these shares of that.
+const arrow_radius = 0.46
+const inner_barb = 0.84
+const outer_barb = 1.16
+
+// The moon takes up the room to its outer barb's end, rounded up to a hundredth of a planet radius.
+const moon_room = (arrow_radius * outer_barb * 100.0).ceil() / 100.0
+
 // Working out the path takes a moment, so it's done once for each change.
 pub type Plan { pub readonly launch: Launch, velocity: Vector, path: List<Vector> }
 
@@ -63,9 +75,9 @@ fn Plan.speed_label(self, lens: Lens) -> Vector {
 // Where the moon with its spin's arrow, the two knobs and their labels are drawn.
 pub fn Plan.areas(self, lens: Lens) -> List<Area> {
   [
-    Area { center: lens.pixel(start), radius: 0.54 * lens.scale },
-    Area { center: lens.pixel(@pass()), radius: 10.0 },
-    Area { center: lens.pixel(@arrow_tip()), radius: 10.0 },
+    Area { center: lens.pixel(start), radius: moon_room * lens.scale },
+    Area { center: lens.pixel(@pass()), radius: knob_radius + knob_margin },
+    Area { center: lens.pixel(@arrow_tip()), radius: knob_radius + knob_margin },
     Area.of_label(words.height(@launch), @height_label(lens)),
     Area.of_label(words.speed(@launch), @speed_label(lens)),
   ]
@@ -128,7 +140,7 @@ fn paint_handle(pen: Pen, from: Vector, knob: Vector) {
   pen.stroke()
   glow(pen, knob, 6.0, 20.0, gold, 0.4)
   pen.begin_path()
-  circle(pen, knob, 7.0)
+  circle(pen, knob, knob_radius)
   pen.fill_style = gold.css()
   pen.fill()
 }
@@ -137,14 +149,14 @@ fn paint_handle(pen: Pen, from: Vector, knob: Vector) {
 fn Plan.paint_spin(self, pen: Pen, lens: Lens) {
   if @launch.spin == 0 { return }
   sweep = F64(@launch.spin) * 0.14 + F64(@launch.spin).sign() * 0.3
-  tail = Vector { y: 0.46 }.turned(0.5 - sweep / 2.0)
+  tail = Vector { y: arrow_radius }.turned(0.5 - sweep / 2.0)
   pen.begin_path()
   for part in 0..=20 {
     pixel = lens.pixel(start + tail.turned(sweep * F64(part) / 20.0))
     pen.line_to(pixel.x, pixel.y)
   }
 
-  for barb in [0.84, 1.16] {
+  for barb in [inner_barb, outer_barb] {
     from = lens.pixel(start + tail.turned(sweep))
     to = lens.pixel(start + tail.turned(sweep - sweep.sign() * 0.22) * barb)
     pen.move_to(from.x, from.y)

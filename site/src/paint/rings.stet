@@ -2,12 +2,13 @@
 import browser
 import math { pi }
 import ../rules/planet { Planet }
+import ../rules/vector { Vector }
 import ./camera { Lens, flipped }
 import ./color
 import ./pen { Pen, glow }
 import ./rubble { Grain }
 import ./sky
-import ./still { Band, Still }
+import ./still { Band, Body, Still }
 
 type Half = far | near
 
@@ -62,27 +63,32 @@ fn paint_shadow(pen: Pen) {
 fn paint_bodies(pen: Pen, lens: Lens, result: Still, half: Half, exposure: F64, time: F64) {
   scale = lens.scale * (1.0 + (still.enlargement - 1.0) * exposure)
   var loose = List<Grain>(), heaped = List<Grain>()
-  for body in result.bodies {
-    angle = body.angle_after(time)
-    center = body.center.turned(angle)
-    if (center.y > 0.0) != (half == :far) { continue }
-    pixel = lens.pixel(center)
-    grains = body.members.map(member => Grain {
-      index: member.index,
-      material: member.material,
-      pixel: pixel + flipped(member.offset.turned(angle)) * scale,
-    })
+  for body in result.loose {
+    if placed(body, lens, half, scale, time) is some((_, grains)) { loose.extend(grains) }
+  }
 
-    if not body.is_moonlet() {
-      loose.append(grains)
-      continue
-    }
-
+  for body in result.moonlets {
+    (pixel, grains) = placed(body, lens, half, scale, time) else continue
     radius = 0.016 * F64(grains.size).sqrt() * scale
     glow(pen, pixel, radius * 0.5, radius * 2.0 + 6.0, color.white, 0.3 * exposure)
-    heaped.append(grains)
+    heaped.extend(grains)
   }
 
   rubble.paint_grains(pen, loose, lens.scale * 0.8)
   rubble.paint_grains(pen, heaped, scale)
+}
+
+// The pixel at the body's center, and its rocks. It's none if the body is in the other half.
+fn placed(body: Body, lens: Lens, half: Half, scale: F64, time: F64) -> (Vector, List<Grain>)? {
+  angle = body.angle_after(time)
+  center = body.center.turned(angle)
+  if (center.y > 0.0) != (half == :far) { return none }
+  pixel = lens.pixel(center)
+  grains = body.members.map(member => Grain {
+    index: member.index,
+    material: member.material,
+    pixel: pixel + flipped(member.offset.turned(angle)) * scale,
+  })
+
+  (pixel, grains)
 }

@@ -1,6 +1,6 @@
 // A flight's last moment, arranged for its portrait. The ring is shown as a long exposure would
 // show it, with each rock's light spread all the way round its orbit.
-import ../rules/census { Speck }
+import ../rules/census { Speck, moonlet_members }
 import ../rules/escape { edge }
 import ../rules/material { Material }
 import ../rules/moon { rock_count }
@@ -22,9 +22,17 @@ pub data Member { index: Int, material: Material, offset: Vector }
 // A moonlet, or a single loose rock.
 pub data Body { center: Vector, members: List<Member> }
 
-pub data Still { bands: List<Band>, bodies: List<Body> }
+pub data Still { bands: List<Band>, loose: List<Body>, moonlets: List<Body> }
 
-pub fn Still.of(specks: [Speck]) -> Still { Still { bands: bands(specks), bodies: bodies(specks) } }
+pub fn Still.of(specks: [Speck]) -> Still {
+  var loose = List<Body>()
+  for index, speck in specks {
+    if speck.fate == :ring { loose.push(body_of([index], specks)) }
+  }
+
+  moonlets = moonlet_members(specks).map(indexes => body_of(indexes, specks))
+  Still { bands: bands(specks), loose, moonlets }
+}
 
 // A clump can hold a rock aloft beyond the edge, but no chain of rocks could reach this far.
 const out_of_reach = 6.0 * edge
@@ -62,19 +70,6 @@ fn light(away: F64) -> F64 {
   (-(away / 0.016).powi(2)).exp() + 0.12 * (-(away / 0.09).powi(2)).exp()
 }
 
-fn bodies(specks: [Speck]) -> List<Body> {
-  var found = List<Body>(), moonlets = Map<Int, List<Int>>()
-  for index, speck in specks {
-    match speck.fate {
-      :ring => found.push(body_of([index], specks))
-      :moonlet(clump) => moonlets.get_or_insert(clump, []).push(index)
-      :fallen | :escaped => continue
-    }
-  }
-
-  found + moonlets.values().map(indexes => body_of(indexes, specks))
-}
-
 fn body_of(indexes: [Int], specks: [Speck]) -> Body {
   center = vector.mean(indexes.map(index => specks[index].position))
   members = indexes.map(index => Member {
@@ -86,19 +81,17 @@ fn body_of(indexes: [Int], specks: [Speck]) -> Body {
   Body { center, members }
 }
 
-pub fn Body.is_moonlet(self) -> Bool { @members.size > 1 }
-
 // How far round the body has gone since the flight ended. This is only for show.
 pub fn Body.angle_after(self, time: F64) -> F64 { time / @center.length().pow(1.5) }
 
 // Takes in every moonlet, and all of the ring but its stragglers.
 pub fn Still.camera(self) -> Camera {
-  ring = @bodies.filter(body => not body.is_moonlet()).map(body => body.center.length()).sorted()
+  ring = @loose.map(body => body.center.length()).sorted()
   var reach = max(2.8, ring.get(ring.size * 3 / 4) else 0.0)
-  for body in @bodies {
+  for body in @moonlets {
     // The margin below has room for a moonlet as large as one moon.
     extra = if body.members.size > rock_count { 0.3 } else { 0.0 }
-    if body.is_moonlet() { reach = max(reach, body.center.length() + extra) }
+    reach = max(reach, body.center.length() + extra)
   }
 
   Camera { extent: Vector { x: reach + 0.55, y: reach * 0.45 + 0.9 }, tilt: 1.0 }
@@ -106,11 +99,10 @@ pub fn Still.camera(self) -> Camera {
 
 // A moment at which the moonlets are clear of the planet and of each other, as far as they can be.
 pub fn Still.best_time(self) -> F64 {
-  moonlets = @bodies.filter(body => body.is_moonlet())
-  soon = clearest_time(moonlets, 60)
+  soon = clearest_time(@moonlets, 60)
 
   // Moonlets in nearly the same orbit take many turns to part.
-  if overlaps(moonlets, soon) == 0 { soon } else { clearest_time(moonlets, 600) }
+  if overlaps(@moonlets, soon) == 0 { soon } else { clearest_time(@moonlets, 600) }
 }
 
 fn clearest_time(moonlets: [Body], span: Size) -> F64 {

@@ -33,7 +33,7 @@ test "a portrait has all of a whole moon that ends its week across the edge" {
   moon = Launch { moon: :apricot, height: 100, speed: 111, spin: 0 }.rocks()
   result =
     Still.of(moon.map(rock => speck_at(rock.position.x - 3.2, rock.position.y, :ice, :moonlet(0))))
-  [body] = result.bodies else panic("it isn't one body")
+  [body] = (result.moonlets + result.loose) else panic("it isn't one body")
   lens = Lens(result.camera(), Vector { x: 900.0, y: 530.0 })
   for time in 0..180 {
     center = lens.pixel(body.center.turned(body.angle_after(F64(time))))
@@ -46,8 +46,9 @@ test "a portrait has all of a whole moon that ends its week across the edge" {
 
 test "each rock that's still in orbit is drawn once, and the camera takes in the moonlet" {
   result = Still.of(specks)
-  expect result.bodies.map(body => body.members.map(it => it.index)) == [[0], [1], [2, 3]]
-  expect result.bodies[2].center == Vector { x: 5.0 }
+  expect result.loose.map(body => body.members.map(it => it.index)) == [[0], [1]]
+  expect result.moonlets.map(body => body.members.map(it => it.index)) == [[2, 3]]
+  expect result.moonlets[0].center == Vector { x: 5.0 }
   expect result.camera().extent.x > 5.25
 }
 
@@ -55,7 +56,7 @@ expect Still.of([]).camera().extent.x > 1.0
 
 test "a portrait waits for a moonlet to come out from behind the planet" {
   result = Still.of([speck_at(0.0, 2.6, :ice, :moonlet(0)), speck_at(0.0, 2.7, :ice, :moonlet(0))])
-  moonlet = result.bodies[0]
+  moonlet = result.moonlets[0]
   expect moonlet.center.turned(moonlet.angle_after(result.best_time())).x.abs() > 2.0
 }
 
@@ -65,8 +66,7 @@ data Disk { center: Vector, radius: F64 }
 fn is_every_moonlet_in_sight(result: Still) -> Bool {
   lens = Lens(result.camera(), Vector { x: 900.0, y: 600.0 })
   var disks = List<Disk>()
-  for body in result.bodies {
-    if not body.is_moonlet() { continue }
+  for body in result.moonlets {
     place = body.center.turned(body.angle_after(result.best_time()))
     reach = body.members.map(member => member.offset.length()).max() else 0.0
     disk = Disk { center: lens.pixel(place), radius: reach * 1.35 * lens.scale }
@@ -104,7 +104,7 @@ test "a moonlet that ended behind the planet, or behind another, is brought into
     for side in [-radius, radius] { sky.push(speck_at(x + side, y, :ice, :moonlet(number))) }
   }
 
-  expect overlaps(Still.of(sky).bodies, 0.0) == 1 and is_every_moonlet_in_sight(Still.of(sky))
+  expect overlaps(Still.of(sky).moonlets, 0.0) == 1 and is_every_moonlet_in_sight(Still.of(sky))
 }
 
 // Each number is a share of its range, in 255ths.

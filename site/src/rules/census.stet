@@ -8,6 +8,16 @@ import ./vector { Vector }
 pub data Speck { material: Material, fate: Fate, position: Vector, origin: Origin = :first }
 pub Speck is Json
 
+// Each moonlet's rocks, by their indexes in the sky.
+pub fn moonlet_members(specks: [Speck]) -> List<List<Int>> {
+  var members = Map<Int, List<Int>>()
+  for index, speck in specks {
+    if speck.fate is :moonlet(clump) { members.get_or_insert(clump, []).push(index) }
+  }
+
+  members.values()
+}
+
 // The moonlets are keyed by their clump's number.
 pub data Census {
   ring: Mix = Mix {},

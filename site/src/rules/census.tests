@@ -14,6 +14,8 @@ test "a census sorts rocks by fate, moonlet and material" {
   expect census.ring == Mix { ice: 5 }
   expect census.moonlets.values() == [Mix { iron: 7, ice: 6 }, Mix { clay: 11 }]
   expect census.in_moonlets() == 24
+  expect moonlet_members(specks).map(it => (it[0], it[it.size - 1], it.size))
+    == [(0, 30, 13), (12, 22, 11)]
   expect (census.fallen, census.escaped) == (Mix { clay: 2 }, Mix { sulfur: 3 })
 }
 

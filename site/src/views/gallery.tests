@@ -80,7 +80,7 @@ test "the album keeps one portrait of each launch, newest first, until it's dele
 test "a portrait shows its own planet, and its moonlet clear of it" {
   set_time_limit(2m)
   result = Still.of(Flight.finished(Order.ice_and_ink.example()).specks())
-  moonlet = result.bodies.first_where(body => body.is_moonlet()) else panic("there's no moonlet")
+  moonlet = result.moonlets.first() else panic("there's no moonlet")
   tab = open_page(address: "/?order=ice_and_ink&launch={Order.ice_and_ink.example().code()}")
   send_and_skip(tab)
   tab.click("See the portrait")

@@ -18,6 +18,10 @@ import ./hands
 import ./playback { Playback }
 import ./verdict { Verdict }
 
+// By this hour the first pass is over, and the camera has mostly drawn back. Before it, marks would
+// clutter the close view of a moon that's coming apart.
+const first_marked_hour = 20
+
 live planned = Plan(game.launch)
 
 // This is only read, and so only worked out, when a week has finished.
@@ -95,7 +99,7 @@ fn paint(context: Pen, lens: Lens) {
       sky.paint_planet(context, lens, planet)
       ahead = game.step_due * physics.step_time
       stream.paint_rocks(context, lens, flight.rocks, game.specks, ahead)
-      if flight.hour() >= 20 {
+      if flight.hour() >= first_marked_hour {
         marks.paint(context, marks.in_flight(lens, flight.rocks, game.specks, ahead))
       }
 

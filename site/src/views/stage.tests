@@ -73,7 +73,7 @@ fn is_in_sight(tab: BrowserTab, finished: Still, moonlet: Body) -> Bool {
 
 // The sizes of the moonlets that the finished sky shows, from the largest.
 fn moonlets_in_sight(tab: BrowserTab, finished: Still) -> List<Int> {
-  shown = finished.bodies.filter(body => body.is_moonlet() and is_in_sight(tab, finished, body))
+  shown = finished.moonlets.filter(body => is_in_sight(tab, finished, body))
   shown.map(body => Int(body.members.size)).sorted().reversed()
 }
 
