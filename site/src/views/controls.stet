@@ -32,51 +32,47 @@ pub view Controls() {
     }
   </fieldset>
   <Layers moon={@chosen.moon}/>
-  <Slider label="Closest pass" reading={words.height(@chosen)} low="Grazing" high="Distant">
-    <input
-      type="range"
-      aria-label="Closest pass"
-      aria-valuetext={words.height(@chosen)}
-      min={launch.lowest}
-      max={launch.highest}
-      value={@chosen.height}
-      on.input={game.aim(Launch { ..game.launch, height: value })}
-    />
-  </Slider>
-  <Slider label="Speed" reading={words.speed(@chosen)} low="Captured" high="Flung away">
-    <input
-      type="range"
-      aria-label="Speed"
-      aria-valuetext={words.speed(@chosen)}
-      min={launch.slowest}
-      max={launch.fastest}
-      value={@chosen.speed}
-      on.input={game.aim(Launch { ..game.launch, speed: value })}
-    />
-  </Slider>
-  <Slider label="Spin" reading={words.spin(@chosen)} low="Resists the tide" high="Helps it tear">
-    <input
-      type="range"
-      aria-label="Spin"
-      aria-valuetext={words.spin(@chosen)}
-      min={-launch.most_spin}
-      max={launch.most_spin}
-      value={@chosen.spin}
-      on.input={game.aim(Launch { ..game.launch, spin: value })}
-    />
-  </Slider>
+  <Slider
+    label="Closest pass"
+    reading={words.height(@chosen)}
+    low="Grazing"
+    high="Distant"
+    min={launch.lowest}
+    max={launch.highest}
+    value={@chosen.height}
+    on.input={game.aim(Launch { ..game.launch, height: value })}
+  />
+  <Slider
+    label="Speed"
+    reading={words.speed(@chosen)}
+    low="Captured"
+    high="Flung away"
+    min={launch.slowest}
+    max={launch.fastest}
+    value={@chosen.speed}
+    on.input={game.aim(Launch { ..game.launch, speed: value })}
+  />
+  <Slider
+    label="Spin"
+    reading={words.spin(@chosen)}
+    low="Resists the tide"
+    high="Helps it tear"
+    min={-launch.most_spin}
+    max={launch.most_spin}
+    value={@chosen.spin}
+    on.input={game.aim(Launch { ..game.launch, spin: value })}
+  />
   if game.is_second_moon {
-    <Slider label="Delay" reading={words.delay(@chosen)} low="At once" high="A day later">
-      <input
-        type="range"
-        aria-label="Delay"
-        aria-valuetext={words.delay(@chosen)}
-        min={0}
-        max={launch.longest_delay}
-        value={@chosen.delay}
-        on.input={game.aim(Launch { ..game.launch, delay: value })}
-      />
-    </Slider>
+    <Slider
+      label="Delay"
+      reading={words.delay(@chosen)}
+      low="At once"
+      high="A day later"
+      min={0}
+      max={launch.longest_delay}
+      value={@chosen.delay}
+      on.input={game.aim(Launch { ..game.launch, delay: value })}
+    />
   }
 }
 
@@ -99,11 +95,11 @@ view Layers(moon: Moon) {
   </div>
 }
 
-view Slider(label: Str, reading: Str, low: Str, high: Str, children: view()) {
+view Slider(label: Str, reading: Str, low: Str, high: Str, ...input) {
   <div class="slider">
     <b>{label}</b>
     <span class="reading">{reading}</span>
-    children()
+    <input type="range" aria-label={label} aria-valuetext={reading} .../>
     <small>{low}</small>
     <small>{high}</small>
   </div>
