@@ -8,6 +8,7 @@ import ./progress
 import ./views/desk { Desk }
 import ./views/gallery
 import ./views/help
+import ./views/keys
 import ./views/orders { OrderTabs }
 import ./views/stage { Stage }
 
@@ -20,7 +21,7 @@ claim never uses progress.mark_filled except [game.finish]
 task open_link { links.follow() }
 
 view Page() {
-  <div class="observatory dark" on.keydown={help.press(event)}>
+  <div class="observatory dark" on.keydown={keys.press(event)}>
     <header>
       <h1>"How to Ring a Planet"</h1>
       <OrderTabs/>
@@ -41,7 +42,7 @@ view Page() {
       <Desk/>
     </main>
     <gallery.Gallery/>
-    <help.Help/>
+    <help.Help commands={keys.commands}/>
     <toasts.ToastList/>
     <tooltips.Tooltips/>
   </div>

@@ -1,43 +1,17 @@
-// How to play, how rocks are counted, and the keys.
+// The dialog that says how to play and how rocks are counted, and lists the keys.
 import widgets/dialog
 import widgets/shortcuts { Command }
-import ../game
 import ../rules/escape { smallest_kept_whole }
 import ../rules/flight { clearance_km }
 import ../rules/launch { longest_delay }
 import ../rules/logbook { smallest_moonlet }
 import ../rules/moon { rock_count }
-import ./gallery
 
-type Shortcut = send | pause | skip | try_again | album | help
-
-const commands: List<Command<Shortcut>> = [
-  Command { id: :send, label: "Send the moon", keys: "s" },
-  Command { id: :pause, label: "Pause or resume", keys: "p" },
-  Command { id: :skip, label: "Skip to the end", keys: "e" },
-  Command { id: :try_again, label: "Plan another launch", keys: "r" },
-  Command { id: :album, label: "Open the album", keys: "a" },
-  Command { id: :help, label: "Show this help", keys: "?" },
-]
-
-var listener = shortcuts.Listener()
 var is_open = false
 
 pub fn open() { @is_open = true }
 
-pub fn press(event: KeyEvent) {
-  shortcut = @listener.press(event, commands) else return
-  match shortcut {
-    :send => game.send_moon()
-    :pause => game.toggle_pause()
-    :skip => game.skip_to_end()
-    :try_again => game.aim_again()
-    :album => gallery.open_album()
-    :help => open()
-  }
-}
-
-pub view Help() {
+pub view Help<T: Copy + Equal + Owned>(commands: [Command<T>]) {
   if @is_open {
     <dialog.Dialog class="help" aria-label="How it works" on.close={@is_open = false}>
       <h2 tabindex="-1" autofocus>"How it works"</h2>
