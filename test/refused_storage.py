@@ -13,7 +13,7 @@ import threading
 import time
 
 CHROMIUM = os.environ.get("CHROME") or os.environ.get("CHROME_PATH") or shutil.which("chromium")
-NOTES = ".album :is(.empty, .unreadable)"
+NOTES = ".album :is(.empty, .refused, .unreadable)"
 REFUSED = (
     "This browser won't let the album be opened. To see the portraits that you saved before, "
     "allow this site's storage and reload the page."

@@ -1,9 +1,9 @@
 // What rocks are made of. Density is relative to ice, and a denser clump withstands stronger tides.
-pub table Material | label: Str | adjective: Str | density: F64 {
-  ice              | "Ice"      | "icy"          | 1.0
-  sulfur           | "Sulfur"   | "golden"       | 1.3
-  clay             | "Clay"     | "red"          | 1.7
-  iron             | "Iron"     | "dark"         | 3.2
+pub table Material | adjective: Str | density: F64 {
+  ice              | "icy"          | 1.0
+  sulfur           | "golden"       | 1.3
+  clay             | "red"          | 1.7
+  iron             | "dark"         | 3.2
 }
 
 // The moon that a rock came from.

@@ -1,7 +1,7 @@
 .album { width: min(62rem, 94vw); max-width: none; background: var(--panel) }
 header { display: flex; align-items: center; margin: 0 0 0.75rem }
 h2 { font: 1.65rem var(--font-heading) }
-.unreadable { margin-bottom: 0.75rem; color: var(--missed) }
+.refused, .unreadable { margin-bottom: 0.75rem; color: var(--missed) }
 .close { margin-left: auto }
 
 ul { display: grid; grid-template-columns: repeat(auto-fill, minmax(min(13rem, 38vw), 1fr)); gap: 1rem; margin: 0; padding: 0; list-style: none; outline: 0 }

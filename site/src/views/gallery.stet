@@ -28,7 +28,7 @@ view Album() {
       <CloseButton label="Close the album" on.close={@is_album_open = false}/>
     </header>
     if album.is_refused {
-      <p class="unreadable">
+      <p class="refused">
         "This browser won't let the album be opened. To see the portraits that you saved before, allow this site's storage and reload the page."
       </p>
     } else if album.unreadable_count == 1 {
