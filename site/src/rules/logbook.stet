@@ -94,24 +94,19 @@ fn Logbook.company(self, rock: Int) -> Int {
   @tracks.count(track => track == @tracks[rock])
 }
 
+// The first two proofs say which rocks are in moonlets, and the other three which moonlet.
+
 // The rule in README.md's own numbers: a rock that's aloft is in a moonlet just when 10 or more,
-// counting itself, were in its clump at all of the last 25 looks.
+// counting itself, were in its clump at all of the last 25 looks. Just the other aloft rocks are
+// ring, so lasting company is never passed over.
 pub proof fn ten_rocks_for_a_day(book: Logbook, rock: Int) {
   require 0 <= rock < book.tracks.size
 
   spec own = book.tracks[rock]
+  spec has_company = book.tracks.count(track => track == own) >= 10
   claim own.size == 25
-  claim (book.fate(rock) is :moonlet(_))
-    == (own[24] is :in_clump(_) and book.tracks.count(track => track == own) >= 10)
-}
-
-// Moonlets are counted as one just when they're in one clump now, however lately they met.
-pub proof fn one_body_is_one_moonlet(book: Logbook, first: Int, second: Int) {
-  require 0 <= first < book.tracks.size and 0 <= second < book.tracks.size
-  claim if book.fate(first) is :moonlet(_) and book.fate(second) is :moonlet(_) {
-    (book.fate(first) == book.fate(second))
-      == (book.tracks[first].last() == book.tracks[second].last())
-  }
+  claim (book.fate(rock) is :moonlet(_)) == (own[24] is :in_clump(_) and has_company)
+  claim (book.fate(rock) == :ring) == (own[24] is :in_clump(_) and not has_company)
 }
 
 // A chance meeting never makes a moonlet. If a rock was in a small clump at any look in the last
@@ -123,18 +118,19 @@ pub proof fn a_moonlet_has_lasted(book: Logbook, rock: Int, look: Int) {
   }
 }
 
-// Enough rocks that have been in the same clump at every look are never passed over as ring.
-pub proof fn lasting_company_is_a_moonlet(book: Logbook, rock: Int) {
-  require 0 <= rock < book.tracks.size
-
-  spec own = book.tracks[rock]
-  claim book.tracks.count(track => track == own) < smallest_moonlet or book.fate(rock) != :ring
-}
-
 // Rocks that have stayed together are never split between a moonlet and the ring, or two moonlets.
 pub proof fn companions_share_a_fate(book: Logbook, first: Int, second: Int) {
   require 0 <= first < book.tracks.size and 0 <= second < book.tracks.size
   claim if book.tracks[first] == book.tracks[second] { book.fate(first) == book.fate(second) }
+}
+
+// Moonlets are counted as one just when they're in one clump now, however lately they met.
+pub proof fn one_body_is_one_moonlet(book: Logbook, first: Int, second: Int) {
+  require 0 <= first < book.tracks.size and 0 <= second < book.tracks.size
+  claim if book.fate(first) is :moonlet(_) and book.fate(second) is :moonlet(_) {
+    (book.fate(first) == book.fate(second))
+      == (book.tracks[first].last() == book.tracks[second].last())
+  }
 }
 
 // No moonlet is ever listed with fewer than ten rocks.
