@@ -15,8 +15,8 @@ const circle_gap = 7.0
 // From a circle to the middle of its number, in pixels.
 const number_gap = 9.0
 
-// A heap of rocks reaches about 0.016 times the square root of their number from its middle. A
-// moonlet that reaches farther than this many times is being drawn out into a stream.
+// A round heap's radius is about 0.016 times the square root of its count. A moonlet for which that
+// factor is over this one is being drawn out into a stream.
 const widest_heap = 0.04
 
 // A circle round a moonlet, and the pixel where its count is written.
