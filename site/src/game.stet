@@ -3,7 +3,7 @@ import widgets/toasts
 import ./album
 import ./progress
 import ./rules/census { Census, Speck }
-import ./rules/flight { Flight, Interlude, longest_wait }
+import ./rules/flight { Flight, Interlude, hours_in_flight, longest_wait }
 import ./rules/launch { Launch, steps_per_hour }
 import ./rules/order { Order }
 import ./rules/portrait { Portrait }
@@ -215,7 +215,8 @@ fn take_due_steps() {
     if flight.hour() != hour_before { @specks = flight.specks() }
   }
 
-  if @scene is :flying(flight) and flight.is_over() { finish(flight) }
+  // The hour is tested first, or the flight would be copied for `finish` at every frame.
+  if @hour == hours_in_flight and @scene is :flying(flight) { finish(flight) }
 }
 
 fn finish(flight: Flight) {
